@@ -1,0 +1,37 @@
+// A flow is the running count of some packets that have the same key.
+import ./header { FlowKey, Header, Time }
+
+// `first` and `last` are the earliest and latest times of its packets, in whatever order they came.
+// `bytes` is wide because a file of some 100 GB can list more bytes than an Int holds.
+pub data Flow { key: FlowKey, first: Time, last: Time, packets: Int, bytes: i128 }
+  where first <= last
+
+pub fn Flow.of(packet: Header) -> Flow {
+  Flow { key: packet.key, first: packet.time, last: packet.time, packets: 1, bytes: packet.length }
+}
+
+// Returns this flow with one more packet counted in it.
+pub fn Flow.plus(self, packet: Header) -> Flow {
+  proved require packet.key == @key
+
+  Flow {
+    key: @key,
+    first: min(@first, packet.time),
+    last: max(@last, packet.time),
+    packets: @packets + 1,
+    bytes: @bytes + packet.length,
+  }
+}
+
+// Something that metering mustn't lose or count twice. A claim about every Measure covers the
+// bytes and the packets, both of all flows together and of each key by itself.
+pub type Measure = bytes(FlowKey?) | packets(FlowKey?)
+
+pub spec fn Measure.of(self, key: FlowKey, packets: Int, bytes: Int) -> Int {
+  match self {
+    :bytes(only) => if only is none or only == key { bytes } else { 0 }
+    :packets(only) => if only is none or only == key { packets } else { 0 }
+  }
+}
+
+pub spec fn Measure.of_flow(self, flow: Flow) -> Int { @of(flow.key, flow.packets, flow.bytes) }

@@ -1,0 +1,129 @@
+// A table with room for a fixed number of flows, which keeps them in the order they were added.
+// A caller that removes a flow and adds it again for each packet gets the order they were seen in.
+import lru
+import ./flow { Flow, Measure }
+import ./header { FlowKey }
+
+pub type Capacity = Int where it >= 1
+type Cache = lru.Lru<FlowKey, Flow>
+
+// An Lru can't show its oldest entry without removing it, and the idle timeout has to look at that
+// flow for every packet. So the oldest flow is kept beside the Lru, and takes up one of the slots.
+pub type FlowTable { pub readonly capacity: Capacity, pub readonly oldest: Flow?, newer: Cache }
+  // The table never holds more flows than its size.
+  claim @newer.entries.size + (if @oldest is none { 0 } else { 1 }) <= @capacity
+  claim if @oldest is none { @newer.entries.size == 0 }
+
+  // Each flow is under its own key, and no key has two flows.
+  claim every entry in @newer.entries {
+    entry.value.key == entry.key and @oldest?.key != entry.key and lru.never_expires(entry)
+  }
+
+  // The Lru always has room, so it never drops a flow by itself.
+  claim lru.is_well_formed(@newer) and lru.is_within_limits(@newer)
+  claim @newer.max_entries == @capacity and @newer.max_weight == 0
+
+spec fn flows_in(cache: Cache) -> [Flow] { cache.entries.map(entry => entry.value) }
+
+pub spec fn FlowTable.flows(self) -> [Flow] {
+  if @oldest is some(flow) { [flow] + flows_in(@newer) } else { flows_in(@newer) }
+}
+
+pub spec fn FlowTable.has(self, key: FlowKey) -> Bool {
+  any flow in @flows() { flow.key == key }
+}
+
+pub spec fn FlowTable.total(self, measure: Measure) -> Int {
+  @flows().sum(flow => measure.of_flow(flow))
+}
+
+// True if this table is `larger` with just `flow` taken out.
+pub spec fn FlowTable.is_without(self, larger: FlowTable, flow: Flow) -> Bool {
+  @capacity == larger.capacity
+    and @flows().size == larger.flows().size - 1
+    and larger.flows().has(flow)
+    and not @has(flow.key)
+    and (every kept in @flows() { larger.flows().has(kept) })
+    and every measure: Measure {
+      @total(measure) == larger.total(measure) - measure.of_flow(flow)
+    }
+}
+
+pub fn FlowTable.new(capacity: Capacity) -> FlowTable {
+  claim result.capacity == capacity and result.flows().size == 0
+
+  FlowTable { capacity, oldest: none, newer: lru.Lru.new(max_entries: capacity, max_weight: 0) }
+}
+
+pub fn FlowTable.size(self) -> Int {
+  claim result == @flows().size and result <= @capacity
+
+  if @oldest is none { 0 } else { 1 + @newer.size() }
+}
+
+// Adds a flow as the newest.
+pub fn FlowTable.add(edit self, flow: Flow) {
+  proved require @flows().size < @capacity and not @has(flow.key)
+
+  claim (old self).is_without(self, flow)
+
+  if @oldest is none {
+    @oldest = flow
+  } else {
+    _ = @newer.put(flow.key, flow, weight: 0)
+    prove flows_in(@newer) == flows_in(old @newer) + [flow]
+  }
+}
+
+pub fn FlowTable.remove_oldest(edit self) -> Flow? {
+  claim result == old @oldest
+  claim if result is some(flow) { @is_without(old self, flow) }
+  claim if result is none { identical(self, old self) and @flows().size == 0 }
+
+  flow = try @oldest
+  @oldest = @newer.pop_oldest().map(((_, next)) => next)
+  prove if @oldest is some(next) { is_short_of(@newer, old @newer, next) } by {
+    if @oldest is some(next) { removal_subtracts(@newer, old @newer, next) }
+  }
+
+  flow
+}
+
+pub fn FlowTable.remove(edit self, key: FlowKey) -> Flow? {
+  claim if result is some(flow) { flow.key == key and @is_without(old self, flow) }
+  claim if result is none { identical(self, old self) and not @has(key) }
+
+  if @oldest?.key == key { return @remove_oldest() }
+
+  flow = @newer.entries[try @newer.peek_index(key)].value
+  @newer.remove(key)
+  proof removal_subtracts(@newer, old @newer, flow)
+  flow
+}
+
+spec fn is_short_of(cache: Cache, before: Cache, removed: Flow) -> Bool {
+  every measure: Measure {
+    flows_in(cache).sum(flow => measure.of_flow(flow))
+      == flows_in(before).sum(flow => measure.of_flow(flow)) - measure.of_flow(removed)
+  }
+}
+
+// Taking a flow out of the Lru moves another into its place, which doesn't affect the totals.
+proof fn removal_subtracts(cache: Cache, before: Cache, removed: Flow) {
+  require lru.is_well_formed(before), lru.value_of(before, removed.key) == removed
+  require lru.has_same_entries_without_key(cache, before, removed.key)
+
+  claim is_short_of(cache, before, removed)
+
+  at = before.entries.find_where(entry => entry.key == removed.key) else 0
+  prove flows_in(before)[at] == removed
+  prove flows_in(cache) == flows_in(before).swap_removed(at)
+  prove is_short_of(cache, before, removed) by {
+    prove every measure: Measure {
+      flows_in(before).swap_removed(at).sum(flow => measure.of_flow(flow))
+        == flows_in(before).sum(flow => measure.of_flow(flow)) - measure.of_flow(removed)
+    } by {
+      sum_swapped_out(flows_in(before), at, flow => measure.of_flow(flow))
+    }
+  }
+}
