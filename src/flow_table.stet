@@ -66,6 +66,7 @@ pub fn FlowTable.add(edit self, flow: Flow) {
   proved require @flows().size < @capacity and not @has(flow.key)
 
   claim (old self).is_without(self, flow)
+  claim @flows() == (old self).flows() + [flow]
 
   if @oldest is none {
     @oldest = flow

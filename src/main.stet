@@ -5,7 +5,7 @@ import cli
 import io
 import ./flow_table { Capacity }
 import ./header
-import ./meter { Meter, Record }
+import ./meter { Meter, Record, Timeout, Timeouts }
 import ./report { Totals }
 
 const exit_rejected_headers: u8 = 1
@@ -15,6 +15,8 @@ const exit_io_error: u8 = 2
 data Options {
   file: cli.FileOrDash,
   table_size: Capacity = 65_536,  // hold at most N flows at once
+  idle_timeout: Timeout = 15s,    // end a flow that has no packets for longer than this
+  active_timeout: Timeout = 30m,  // let no record span longer than this
 }
 
 Options is cli.Cli { file as "FILE" }
@@ -38,7 +40,13 @@ fn meter_input(edit input: io.Reader, options: Options, write: fn([u8]) fails io
   // The records add up to the file.
   claim if succeeds { result.in_records == result.in_file }
 
-  var flow_meter = Meter.new(options.table_size), totals = Totals {}
+  // No record that is written spans longer than the user's active timeout.
+  claim before report.record_line(record) {
+    meter.lasts_at_most(record.flow, options.active_timeout)
+  }
+
+  timeouts = Timeouts { idle: options.idle_timeout, active: options.active_timeout }
+  var flow_meter = Meter.new(options.table_size, timeouts), totals = Totals {}
   write(report.column_names)
   while input.fill(header.size) > 0 {
     invariant totals.in_file.bytes == totals.in_records.bytes + flow_meter.flows.total(:bytes(none))

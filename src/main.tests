@@ -23,7 +23,7 @@ test "the flows that are left are flushed, and then the totals are printed" with
     stderr: """
       file:    packets=3 bytes=70 rejected=0
       records: packets=3 bytes=70 count=2
-      reasons: evicted=0 end=2
+      reasons: idle=0 active=0 evicted=0 end=2
 
       """,
   }
@@ -38,6 +38,14 @@ test "--table-size sets the number of slots" with scenarios {
   with_file(sample_file(), () => {
     expect run_command("in --table-size 1").stderr.contains("evicted=2 end=1")
     expect run_command("in --table-size 2").stderr.contains("evicted=0 end=2")
+  })
+}
+
+test "each timeout has its own option" with scenarios {
+  with_file(sample_file(), () => {
+    expect run_command("in --idle-timeout 1.5s").stderr.contains("idle=1 active=0 evicted=0 end=2")
+    expect run_command("in --active-timeout 1.5s").stderr
+      .contains("idle=0 active=1 evicted=0 end=2")
   })
 }
 
@@ -62,7 +70,7 @@ test "rejected headers are reported, and the others are still metered" with scen
       flowmeter: rejected the header at byte 150: the file ends partway through it
       file:    packets=2 bytes=50 rejected=2
       records: packets=2 bytes=50 count=1
-      reasons: evicted=0 end=1
+      reasons: idle=0 active=0 evicted=0 end=1
 
       """
   })
@@ -76,7 +84,15 @@ test "a missing file is an error" with scenarios {
 }
 
 test "a wrong command line is refused before anything is written" with scenarios {
-  arguments = each("", "in in", "in --table-size 0", "in --table-size many")
+  arguments = each(
+    "",
+    "in in",
+    "in --table-size 0",
+    "in --table-size many",
+    "in --idle-timeout -1s",
+    "in --active-timeout -1s",
+    "in --active-timeout 5",
+  )
   with_file(sample_file(), () => {
     outcome = run_command(arguments)
     expect outcome.exit_code == 2 and outcome.stdout == ""

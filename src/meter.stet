@@ -1,23 +1,46 @@
 // Groups packets into flows, and decides when each flow ends and becomes a record.
 import ./flow { Flow, Measure }
 import ./flow_table { Capacity, FlowTable }
-import ./header { Header }
+import ./header { Header, Time }
 
 // Why a flow's record was written.
-pub type Reason = evicted | end
+pub type Reason = idle | active | evicted | end
 
 pub data Record { flow: Flow, reason: Reason }
 
-pub type Meter { pub readonly flows: FlowTable }
+pub type Timeout = Duration where it >= 0s, "can't be negative"
+pub data Timeouts { idle: Timeout, active: Timeout }
+
+pub type Meter { pub readonly timeouts: Timeouts, pub readonly flows: FlowTable }
+  claim every flow in @flows.flows() { lasts_at_most(flow, @timeouts.active) }
+
+pub spec fn lasts_at_most(flow: Flow, limit: Duration) -> Bool {
+  flow.last.micros() - flow.first.micros() <= limit.micros()
+}
+
+// True if the arrival of `packet` is cause to end a flow for the reason in its record. `flows` is
+// the table afterward.
+spec fn has_cause(record: Record, packet: Header, timeouts: Timeouts, flows: FlowTable) -> Bool {
+  (first, last, now) = (record.flow.first.micros(), record.flow.last.micros(), packet.time.micros())
+  (idle, active) = (timeouts.idle.micros(), timeouts.active.micros())
+  is_own_flow = record.flow.key == packet.key
+  match record.reason {
+    :idle => now - last > idle or (is_own_flow and first - now > idle)
+    :active => is_own_flow and (now - first > active or last - now > active)
+    :evicted => not is_own_flow and flows.flows().size == flows.capacity
+    :end => false
+  }
+}
 
 pub spec fn total(records: [Record], measure: Measure) -> Int {
   records.sum(record => measure.of_flow(record.flow))
 }
 
-pub fn Meter.new(table_size: Capacity) -> Meter {
+pub fn Meter.new(table_size: Capacity, timeouts: Timeouts) -> Meter {
   claim result.flows.capacity == table_size and result.flows.flows().size == 0
+  claim result.timeouts == timeouts
 
-  Meter { flows: FlowTable.new(table_size) }
+  Meter { timeouts, flows: FlowTable.new(table_size) }
 }
 
 // Counts a packet, and returns the records of the flows that its arrival ends.
@@ -28,26 +51,70 @@ pub fn Meter.count(edit self, packet: Header) -> List<Record> {
       == (old @flows).total(measure) + measure.of(packet.key, 1, packet.length)
   }
 
-  claim @flows.capacity == old @flows.capacity
+  claim @flows.capacity == old @flows.capacity and @timeouts == old @timeouts
+  claim every record in result { lasts_at_most(record.flow, @timeouts.active) }
+  claim every record in result { has_cause(record, packet, @timeouts, @flows) }
 
-  // A flow is evicted only to make room for a new one in a full table.
+  // The packet is now in a flow whose span includes it.
+  claim any flow in @flows.flows() {
+    flow.key == packet.key and flow.first <= packet.time <= flow.last
+  }
+
+  var records = end_idle_flows(edit @flows, @timeouts, packet.time)
+  var flow = Flow.of(packet)
+  if @flows.remove(packet.key) is some(open) {
+    match @timeouts.reason_to_split(open, packet.time) {
+      some(reason) => records.push(Record { flow: open, reason })
+      none => flow = open.plus(packet)
+    }
+  } else if @flows.size() == @flows.capacity {
+    records.push(end_oldest(edit @flows, :evicted))
+  }
+
+  prove lasts_at_most(flow, @timeouts.active)
+  prove every other in @flows.flows() { lasts_at_most(other, @timeouts.active) }
+  @flows.add(flow)
+  records
+}
+
+// Says why a packet at this time can't join the open flow that has its key, or none if it can.
+// The packet may be earlier than the flow, so both timeouts are measured in both directions.
+fn Timeouts.reason_to_split(self, flow: Flow, time: Time) -> Reason? {
+  if time - flow.last > @idle or flow.first - time > @idle { return :idle }
+  if max(flow.last, time) - min(flow.first, time) > @active { return :active }
+  none
+}
+
+// Ends flows from the least recently seen on, until it comes to one that isn't idle.
+//
+// `now` is the time of the packet in hand, and not the latest time so far, which one packet from
+// far in the future would leave stuck there.
+fn end_idle_flows(edit flows: FlowTable, timeouts: Timeouts, now: Time) -> List<Record> {
+  claim every measure: Measure {
+    flows.total(measure) + total(result, measure) == (old flows).total(measure)
+  }
+
+  claim flows.capacity == old flows.capacity
+  claim every flow in flows.flows() { (old flows).flows().has(flow) }
   claim every record in result {
-    record.reason == :evicted
-      and not (old @flows).has(packet.key)
-      and @flows.flows().size == @flows.capacity
+    record.reason == :idle
+      and now - record.flow.last > timeouts.idle
+      and (old flows).flows().has(record.flow)
   }
 
   var records = List<Record>()
-  flow = if @flows.remove(packet.key) is some(open) { open.plus(packet) } else { Flow.of(packet) }
-  if @flows.size() == @flows.capacity { records.push(end_oldest(edit @flows, :evicted)) }
-  @flows.add(flow)
+  while flows.oldest is some(oldest) and now - oldest.last > timeouts.idle {
+    records.push(end_oldest(edit flows, :idle))
+  }
+
   records
 }
 
 // Ends all the flows that are left, starting with the least recently seen.
 pub fn Meter.flush(edit self) -> List<Record> {
   claim every measure: Measure { total(result, measure) == (old @flows).total(measure) }
-  claim @flows.flows().size == 0
+  claim every record in result { lasts_at_most(record.flow, @timeouts.active) }
+  claim @flows.flows().size == 0 and @timeouts == old @timeouts
 
   var records = List<Record>()
   while @flows.size() > 0 {

@@ -9,7 +9,9 @@ fn summarize(take meter: Meter, packets: [(u16, Duration)]) -> List<(u16, Int, R
   records.map(record => (record.flow.key.source_port, record.flow.packets, record.reason))
 }
 
-fn with_slots(table_size: Capacity) -> Meter { Meter.new(table_size) }
+fn with_slots(table_size: Capacity) -> Meter {
+  Meter.new(table_size, Timeouts { idle: 10s, active: 25s })
+}
 
 test "no packets make no records" { expect summarize(with_slots(1), []) == [] }
 
@@ -54,4 +56,46 @@ test "packets that differ in any part of their key are in different flows" {
   expect meter.count(packet) == []
   for other in other_keys { expect meter.count(Header { ..packet, key: other }) == [] }
   expect meter.flush().size == 1 + other_keys.size
+}
+
+test "a flow goes idle only after more than the idle timeout" {
+  expect summarize(with_slots(9), [(1, 0s), (1, 10s)]) == [(1, 2, :end)]
+  expect summarize(with_slots(9), [(1, 0s), (1, 10s + 1us)]) == [(1, 1, :idle), (1, 1, :end)]
+}
+
+test "any packet ends all the flows that are idle by its time" {
+  expect summarize(with_slots(9), [(1, 0s), (2, 1s), (3, 2s), (4, 12s)])
+    == [(1, 1, :idle), (2, 1, :idle), (3, 1, :end), (4, 1, :end)]
+}
+
+test "an idle flow frees its slot, so nothing is evicted" {
+  expect summarize(with_slots(2), [(1, 0s), (2, 5s), (3, 11s)])
+    == [(1, 1, :idle), (2, 1, :end), (3, 1, :end)]
+}
+
+test "a record may span the active timeout exactly, and the next packet starts another" {
+  expect summarize(with_slots(1), [(1, 0s), (1, 10s), (1, 20s), (1, 25s), (1, 25s + 1us), (1, 30s)])
+    == [(1, 4, :active), (1, 2, :end)]
+}
+
+test "a late packet joins its flow, unless a timeout forbids it" {
+  expect summarize(with_slots(9), [(1, 20s), (1, 10s), (1, 15s)]) == [(1, 3, :end)]
+  expect summarize(with_slots(9), [(1, 20s), (1, 9s)]) == [(1, 1, :idle), (1, 1, :end)]
+  expect summarize(with_slots(9), [(1, 30s), (1, 20s), (1, 10s), (1, 4s)])
+    == [(1, 3, :active), (1, 1, :end)]
+}
+
+test "a late packet doesn't time out other flows" {
+  expect summarize(with_slots(9), [(1, 1h), (2, 0s), (1, 1h)]) == [(2, 1, :end), (1, 2, :end)]
+}
+
+test "after a packet from far in the future, flows are still grouped by their own times" {
+  future = 24h * 365 * 8000
+  expect summarize(with_slots(2), [(1, future), (2, 0s), (2, 1s), (2, 20s), (3, 21s), (3, 31s)])
+    == [(2, 2, :idle), (1, 1, :evicted), (2, 1, :idle), (3, 2, :end)]
+}
+
+test "with timeouts of zero, only packets with the same time share a record" {
+  meter = Meter.new(9, Timeouts { idle: each(0s, 1h), active: 0s })
+  expect summarize(meter, [(1, 1s), (1, 1s), (1, 1s + 1us)]).map(record => record.1) == [2, 1]
 }

@@ -34,6 +34,6 @@ test "the totals count the file and the records separately" {
   expect totals.summary() == """
     file:    packets=1 bytes=60 rejected=4
     records: packets=3 bytes=180 count=2
-    reasons: evicted=0 end=2
+    reasons: idle=0 active=0 evicted=0 end=2
     """
 }
