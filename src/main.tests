@@ -106,3 +106,82 @@ test "a reader that goes away ends the tool with 141" with scenarios {
     expect process.wait_for_exit(1m) == 141
   })
 }
+
+type FewPorts = u16 where it < 4
+type FewSeconds = Int where 0 <= it <= 6
+type FewSlots = Int where 1 <= it <= 4
+type ShortGap = Int where 0 <= it <= 3
+data Arrival { gap: ShortGap, source_port: FewPorts, length: u32 }
+data Sent { second: Int, source_port: u16, length: u32 }
+
+// A slow meter that follows the spec's words, for packets in order of time. A flow is the list of
+// its packets, and the table is a list with the least recently seen flow first.
+fn model_lines(packets: [Sent], slots: Int, idle: Int, active: Int) -> List<Text> {
+  var open = List<List<Sent>>(), lines = List<Text>()
+  for packet in packets {
+    for flow in open.filter(flow => packet.second - flow[flow.size - 1].second > idle) {
+      lines.push(model_line(flow, "idle"))
+      open.retain(other => other != flow)
+    }
+
+    var own = List<Sent>()
+    if open.find_where(flow => flow[0].source_port == packet.source_port) is some(at) {
+      own = open.remove(at)
+      if packet.second - own[0].second > active {
+        lines.push(model_line(own, "active"))
+        own.clear()
+      }
+    }
+
+    if open.size == slots { lines.push(model_line(open.remove(0), "evicted")) }
+    open.push(own + [packet])
+  }
+
+  lines + open.map(flow => model_line(flow, "end"))
+}
+
+fn model_line(flow: [Sent], reason: Str) -> Text {
+  times = "{model_time(flow[0].second)},{model_time(flow[flow.size - 1].second)}"
+  bytes = flow.sum(packet => Int(packet.length))
+  "{times},10.0.0.1,{flow[0].source_port},10.0.0.2,53,17,{flow.size},{bytes},{reason}\n"
+}
+
+fn model_time(second: Int) -> Text {
+  clock = [second / 3600, second / 60 % 60, second % 60]
+  "1970-01-01T{clock.map(part => part.zero_pad(2)).join(":")}.000000Z"
+}
+
+test "the records match a simple model" (
+  arrivals: List<Arrival>,
+  slots: FewSlots,
+  idle: FewSeconds,
+  active: FewSeconds,
+) with scenarios {
+  var packets = List<Sent>(), contents = List<u8>(), second = 0
+  for arrival in arrivals {
+    second += arrival.gap
+    packets.push(Sent { second, source_port: arrival.source_port, length: arrival.length })
+    contents.append(sample_packet(arrival.source_port, second * 1s, arrival.length).encode())
+  }
+
+  with_file(contents, () => {
+    outcome =
+      run_command("in --table-size {slots} --idle-timeout {idle}s --active-timeout {active}s")
+    expect outcome.exit_code == 0
+    expect outcome.stdout
+      == report.column_names + model_lines(packets, slots, idle, active).join("")
+  })
+}
+
+test "a damaged byte costs at most its own header" (position: u8, new_byte: u8) with scenarios {
+  var contents = sample_file()
+  contents[Int(position) % contents.size] = new_byte
+  with_file(contents, () => {
+    outcome = run_command("in")
+    packets = outcome.stdout.lines()[1..]
+      .sum(line => line.split(',').get(7)?.to_int() else panic("no count of packets"))
+
+    rejected = outcome.stderr.count("rejected the header")
+    expect rejected <= 1 and packets + rejected == 3 and outcome.exit_code == rejected
+  })
+}
