@@ -1,0 +1,88 @@
+#!/usr/bin/env python3
+"""Meters a large file with the built program, $PROGRAM, and matches each packet to its record.
+
+The file is written here from the documented layout, so this also checks the program's reading of
+it. It mixes IPv4 with IPv6 and busy flows with brief ones, and some packets are out of order.
+"""
+import collections
+import csv
+import datetime
+import io
+import ipaddress
+import os
+import random
+import struct
+import subprocess
+
+PACKETS = 300_000
+SECOND = 1_000_000
+IDLE, ACTIVE = 2 * SECOND, 5 * SECOND
+LAYOUT = struct.Struct(">Q16s16sHHBBI")
+EPOCH = datetime.datetime(1970, 1, 1, tzinfo=datetime.timezone.utc)
+rng = random.Random(1)
+
+
+def random_key():
+    version = rng.choice([4, 6])
+    source, destination = (rng.randbytes(4 if version == 4 else 16).rjust(16, b"\0") for _ in "sd")
+    return source, destination, rng.randrange(65536), rng.randrange(65536), version, rng.randrange(256)
+
+
+def write_file(path):
+    """Returns each key's packets as (time, length), in the order of the file."""
+    busy, brief = ([random_key() for _ in range(count)] for count in (50, 20_000))
+    packets = collections.defaultdict(collections.deque)
+    now = 1_700_000_000 * SECOND
+    with open(path, "wb") as file:
+        for index in range(PACKETS):
+            # In a burst the table overflows, and between bursts flows go idle.
+            is_burst = index // 30_000 % 2 == 0
+            now += rng.randrange(100 if is_burst else 2_000)
+            time = now - (rng.randrange(10 * SECOND) if rng.random() < 0.001 else 0)
+            key = rng.choice(rng.choice([busy, brief]))
+            length = rng.choice([40, 1500, rng.randrange(2**32)])
+            file.write(LAYOUT.pack(time, *key, length))
+            packets[key].append((time, length))
+    return packets
+
+
+def key_of(record):
+    source, destination = (ipaddress.ip_address(record[name]) for name in ("source", "destination"))
+    return (
+        source.packed.rjust(16, b"\0"),
+        destination.packed.rjust(16, b"\0"),
+        int(record["source_port"]),
+        int(record["destination_port"]),
+        source.version,
+        int(record["protocol"]),
+    )
+
+
+def micros(text):
+    moment = datetime.datetime.fromisoformat(text.replace("Z", "+00:00"))
+    return (moment - EPOCH) // datetime.timedelta(microseconds=1)
+
+
+packets = write_file("in")
+file_bytes = sum(length for queue in packets.values() for _, length in queue)
+options = ["--table-size", "2000", "--idle-timeout", f"{IDLE}us", "--active-timeout", f"{ACTIVE}us"]
+run = subprocess.run([os.environ["PROGRAM"], "in", *options], capture_output=True, text=True)
+assert run.returncode == 0, run.stderr
+
+# Each record has to account for exactly the next few packets of its key.
+reasons = collections.Counter()
+for record in csv.DictReader(io.StringIO(run.stdout)):
+    queue = packets[key_of(record)]
+    times, lengths = zip(*(queue.popleft() for _ in range(int(record["packets"]))))
+    assert int(record["bytes"]) == sum(lengths), record
+    assert (micros(record["first"]), micros(record["last"])) == (min(times), max(times)), record
+    assert max(times) - min(times) <= ACTIVE, record
+    reasons[record["reason"]] += 1
+
+assert not any(packets.values()), "some packets are in no record"
+assert len(reasons) == 4 and reasons["end"] <= 2000, reasons
+assert run.stderr.splitlines() == [
+    f"file:    packets={PACKETS} bytes={file_bytes} rejected=0",
+    f"records: packets={PACKETS} bytes={file_bytes} count={sum(reasons.values())}",
+    "reasons: " + " ".join(f"{name}={reasons[name]}" for name in ("idle", "active", "evicted", "end")),
+], run.stderr
