@@ -1,5 +1,4 @@
-// A table with room for a fixed number of flows, which keeps them in the order they were added.
-// A caller that removes a flow and adds it again for each packet gets the order they were seen in.
+// A table with room for a fixed number of flows, which keeps them in the order they were last seen.
 import lru
 import ./flow { Flow, Measure }
 import ./header { FlowKey }
@@ -90,16 +89,35 @@ pub fn FlowTable.remove_oldest(edit self) -> Flow? {
   flow
 }
 
-pub fn FlowTable.remove(edit self, key: FlowKey) -> Flow? {
-  claim if result is some(flow) { flow.key == key and @is_without(old self, flow) }
-  claim if result is none { identical(self, old self) and not @has(key) }
+// Looks up a flow, which doesn't count as seeing it.
+pub fn FlowTable.get(self, key: FlowKey) -> Flow? {
+  claim if result is some(flow) { flow.key == key and @flows().has(flow) } else { not @has(key) }
 
-  if @oldest?.key == key { return @remove_oldest() }
+  if @oldest?.key == key { @oldest } else { @newer.entries[try @newer.peek_index(key)].value }
+}
 
-  flow = @newer.entries[try @newer.peek_index(key)].value
-  @newer.remove(key)
-  proof removal_subtracts(@newer, old @newer, flow)
-  flow
+// Puts `flow` in place of `current`, which has the same key, and makes it the newest.
+pub fn FlowTable.update(edit self, current: Flow, flow: Flow) {
+  proved require @flows().has(current) and current.key == flow.key
+
+  claim @capacity == old @capacity and @flows().size == (old self).flows().size
+  claim @flows().has(flow)
+  claim every kept in @flows() { kept == flow or (old self).flows().has(kept) }
+  claim every measure: Measure {
+    @total(measure) == (old self).total(measure) - measure.of_flow(current) + measure.of_flow(flow)
+  }
+
+  if @oldest?.key == flow.key {
+    _ = @remove_oldest()
+    @add(flow)
+  } else {
+    at = @newer.find_index(flow.key) else panic("the flow isn't in the table")
+    spec found = @newer
+    @newer.value(at) = flow
+    proof lru.value_of_after_update(@newer, found, at, flow.key)
+    prove flows_in(old @newer)[at] == current
+    prove flows_in(@newer) == flows_in(old @newer).with_item_at(at, flow)
+  }
 }
 
 spec fn is_short_of(cache: Cache, before: Cache, removed: Flow) -> Bool {

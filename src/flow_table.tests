@@ -1,24 +1,22 @@
-import ./samples { sample_key, sample_packet }
+import ./samples { sample_packet }
 
 type FewPorts = u16 where it < 6
 type SmallCapacity = Int where 1 <= it <= 5
-type Step = add(FewPorts, u32) | remove(FewPorts) | remove_oldest
+type Step = see(FewPorts, u32) | remove_oldest
 
 test "the table acts like a list in order of age" (capacity: SmallCapacity, steps: List<Step>) {
   var flows = FlowTable.new(capacity), list = List<Flow>()
   for step in steps {
     match step {
-      :add(source_port, length) => {
+      :see(source_port, length) => {
         flow = Flow.of(sample_packet(source_port, 0s, length))
-        if list.size < capacity and list.all(other => other.key != flow.key) {
-          flows.add(flow)
+        current = flows.get(flow.key)
+        expect current == list.filter(other => other.key == flow.key).first()
+        list.retain(other => other.key != flow.key)
+        if list.size < capacity {
+          if current is some(open) { flows.update(open, flow) } else { flows.add(flow) }
           list.push(flow)
         }
-      }
-      :remove(source_port) => {
-        key = sample_key(source_port)
-        expect flows.remove(key) == list.filter(flow => flow.key == key).first()
-        list.retain(flow => flow.key != key)
       }
       :remove_oldest => {
         expect flows.remove_oldest() == list.first()

@@ -61,19 +61,18 @@ pub fn Meter.count(edit self, packet: Header) -> List<Record> {
   }
 
   var records = end_idle_flows(edit @flows, @timeouts, packet.time)
-  var flow = Flow.of(packet)
-  if @flows.remove(packet.key) is some(open) {
-    match @timeouts.reason_to_split(open, packet.time) {
-      some(reason) => records.push(Record { flow: open, reason })
-      none => flow = open.plus(packet)
+  if @flows.get(packet.key) is some(open) {
+    if @timeouts.reason_to_split(open, packet.time) is some(reason) {
+      records.push(Record { flow: open, reason })
+      @flows.update(open, Flow.of(packet))
+    } else {
+      @flows.update(open, open.plus(packet))
     }
-  } else if @flows.size() == @flows.capacity {
-    records.push(end_oldest(edit @flows, :evicted))
+  } else {
+    if @flows.size() == @flows.capacity { records.push(end_oldest(edit @flows, :evicted)) }
+    @flows.add(Flow.of(packet))
   }
 
-  prove lasts_at_most(flow, @timeouts.active)
-  prove every other in @flows.flows() { lasts_at_most(other, @timeouts.active) }
-  @flows.add(flow)
   records
 }
 
