@@ -24,6 +24,7 @@ pub type FlowTable { pub readonly capacity: Capacity, pub readonly oldest: Flow?
 
 spec fn flows_in(cache: Cache) -> [Flow] { cache.entries.map(entry => entry.value) }
 
+// All the flows in the table. Only the first is in order of age.
 pub spec fn FlowTable.flows(self) -> [Flow] {
   if @oldest is some(flow) { [flow] + flows_in(@newer) } else { flows_in(@newer) }
 }
@@ -120,6 +121,7 @@ pub fn FlowTable.update(edit self, current: Flow, flow: Flow) {
   }
 }
 
+// True if each total of `cache` is that of `before`, less what `removed` counted.
 spec fn is_short_of(cache: Cache, before: Cache, removed: Flow) -> Bool {
   every measure: Measure {
     flows_in(cache).sum(flow => measure.of_flow(flow))
@@ -141,8 +143,6 @@ proof fn removal_subtracts(cache: Cache, before: Cache, removed: Flow) {
     prove every measure: Measure {
       flows_in(before).swap_removed(at).sum(flow => measure.of_flow(flow))
         == flows_in(before).sum(flow => measure.of_flow(flow)) - measure.of_flow(removed)
-    } by {
-      sum_swapped_out(flows_in(before), at, flow => measure.of_flow(flow))
     }
   }
 }
