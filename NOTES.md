@@ -15,3 +15,16 @@
 5. When a slot is needed, the least recently seen flow goes first.
 6. A header is decoded whole or rejected whole.
 7. An address that is read from a header and written back gives the same bytes.
+
+## Other rules
+
+- The two directions of a conversation are two flows. An IPv4 address and its IPv4-mapped IPv6 form are different addresses.
+- A gap of exactly the idle timeout, or a span of exactly the active timeout, doesn't end a flow. A timeout may be 0s. If a packet is past both, the reason is `idle`.
+- Time passes only with the packets' timestamps. Idle flows are ended before each packet is counted, so they free their slots before anything is evicted.
+- The active timeout ends a flow only when its next packet arrives. If none does, the flow ends for one of the other reasons.
+- "Least recently seen" goes by position in the file, and not by timestamp. Idle flows and the final flush are written in that order too.
+- A packet that is earlier than its flow joins it, unless it is more than the idle timeout before the flow's first packet, or the span would exceed the active timeout. Then the flow ends, and the packet starts a new one. Other flows are never ended for being later than a packet.
+- A packet from far in the future looks like a long silence, so all open flows go idle.
+- If time goes backward, an idle flow can wait behind a less recently seen one that has a later time. It still ends as `idle` on its own next packet, but may otherwise be written as `evicted` or `end`.
+- A packet of length 0 counts as a packet.
+- If reading or writing fails, the run stops without flushing the table or printing totals.
