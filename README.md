@@ -68,7 +68,7 @@ For every input and every choice of options:
 
 ## What's only tested
 
-- The flow that is evicted is the least recently seen, and an idle flow is written as soon as a packet shows it to be idle. The whole command is compared with a simple model, on packets in order of time.
+- The flow that is evicted is the least recently seen, and an idle flow is written as soon as a packet shows it to be idle. The whole command is compared with simple models, on packets in order of time and out of it.
 - A record's `first` and `last` are the times of its earliest and latest packets.
 - Cutting the file into headers, passing `--table-size` and `--idle-timeout` to the meter, the exit codes, and the text that is printed. That includes a printed address parsing back to the header's bytes.
 

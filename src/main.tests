@@ -1,4 +1,5 @@
 // These tests run the real main on a simulated machine.
+import random
 import server/scenarios { CommandResult, run_command, start_command }
 import ./samples { sample_packet }
 
@@ -140,8 +141,45 @@ fn model_lines(packets: [Sent], slots: Int, idle: Int, active: Int) -> List<Text
   lines + open.map(flow => model_line(flow, "end"))
 }
 
+// A slow meter that follows the rules in NOTES.md, for packets in any order.
+fn model_lines_in_any_order(packets: [Sent], slots: Int, idle: Int, active: Int) -> List<Text> {
+  var open = List<List<Sent>>(), lines = List<Text>()
+  for packet in packets {
+    // An idle flow waits behind a less recently seen one that isn't idle.
+    while open.size > 0 and packet.second - latest(open[0]) > idle {
+      lines.push(model_line(open.remove(0), "idle"))
+    }
+
+    var own = List<Sent>()
+    if open.find_where(flow => flow[0].source_port == packet.source_port) is some(at) {
+      own = open.remove(at)
+      joined = own + [packet]
+      if own.all(other => (other.second - packet.second).abs() > idle) {
+        lines.push(model_line(own, "idle"))
+        own.clear()
+      } else if latest(joined) - earliest(joined) > active {
+        lines.push(model_line(own, "active"))
+        own.clear()
+      }
+    }
+
+    if open.size == slots { lines.push(model_line(open.remove(0), "evicted")) }
+    open.push(own + [packet])
+  }
+
+  lines + open.map(flow => model_line(flow, "end"))
+}
+
+fn earliest(flow: [Sent]) -> Int {
+  flow.map(packet => packet.second).min() else panic("no packets")
+}
+
+fn latest(flow: [Sent]) -> Int {
+  flow.map(packet => packet.second).max() else panic("no packets")
+}
+
 fn model_line(flow: [Sent], reason: Str) -> Text {
-  times = "{model_time(flow[0].second)},{model_time(flow[flow.size - 1].second)}"
+  times = "{model_time(earliest(flow))},{model_time(latest(flow))}"
   bytes = flow.sum(packet => Int(packet.length))
   "{times},10.0.0.1,{flow[0].source_port},10.0.0.2,53,17,{flow.size},{bytes},{reason}\n"
 }
@@ -151,26 +189,56 @@ fn model_time(second: Int) -> Text {
   "1970-01-01T{clock.map(part => part.zero_pad(2)).join(":")}.000000Z"
 }
 
+// Runs the command on these packets, and compares its records with a model's.
+fn expect_lines(packets: [Sent], slots: Int, idle: Int, active: Int, expected: [Text]) {
+  contents = packets.flat_map(
+    sent => sample_packet(sent.source_port, sent.second * 1s, sent.length).encode()
+  )
+  with_file(contents, () => {
+    outcome =
+      run_command("in --table-size {slots} --idle-timeout {idle}s --active-timeout {active}s")
+    expect outcome.exit_code == 0
+    expect outcome.stdout == report.column_names + expected.join("")
+  })
+}
+
 test "the records match a simple model" (
   arrivals: List<Arrival>,
   slots: FewSlots,
   idle: FewSeconds,
   active: FewSeconds,
 ) with scenarios {
-  var packets = List<Sent>(), contents = List<u8>(), second = 0
+  var packets = List<Sent>(), second = 0
   for arrival in arrivals {
     second += arrival.gap
     packets.push(Sent { second, source_port: arrival.source_port, length: arrival.length })
-    contents.append(sample_packet(arrival.source_port, second * 1s, arrival.length).encode())
   }
 
-  with_file(contents, () => {
-    outcome =
-      run_command("in --table-size {slots} --idle-timeout {idle}s --active-timeout {active}s")
-    expect outcome.exit_code == 0
-    expect outcome.stdout
-      == report.column_names + model_lines(packets, slots, idle, active).join("")
-  })
+  expect_lines(packets, slots, idle, active, model_lines(packets, slots, idle, active))
+}
+
+// The packets come from a seed, since a generated list is seldom long enough for late packets to
+// pile up in a full table.
+test "the records of late packets match a simple model" (
+  seed: Int,
+  slots: FewSlots,
+  idle: FewSeconds,
+  active: FewSeconds,
+) with scenarios {
+  var rng = random.new(seed), packets = List<Sent>(), now = 10
+  for _ in 0..60 {
+    now += rng.below(2)
+    second = match rng.below(20) {
+      0 => 0
+      1 => 80_000
+      2..=9 => now - rng.below(9)
+      else => now
+    }
+
+    packets.push(Sent { second, source_port: u16(rng.below(4)), length: u32(rng.below(1500)) })
+  }
+
+  expect_lines(packets, slots, idle, active, model_lines_in_any_order(packets, slots, idle, active))
 }
 
 test "a damaged byte costs at most its own header" (position: u8, new_byte: u8) with scenarios {

@@ -3,6 +3,7 @@
 
 The file is written here from the documented layout, so this also checks the program's reading of
 it. It mixes IPv4 with IPv6 and busy flows with brief ones, and some packets are out of order.
+The order of the records and their reasons are compared with a model of the rules in NOTES.md.
 """
 import collections
 import csv
@@ -15,6 +16,7 @@ import struct
 import subprocess
 
 PACKETS = 300_000
+SLOTS = 2000
 SECOND = 1_000_000
 IDLE, ACTIVE = 2 * SECOND, 5 * SECOND
 LAYOUT = struct.Struct(">Q16s16sHHBBI")
@@ -29,9 +31,9 @@ def random_key():
 
 
 def write_file(path):
-    """Returns each key's packets as (time, length), in the order of the file."""
+    """Returns the packets as (key, time, length), in the order of the file."""
     busy, brief = ([random_key() for _ in range(count)] for count in (50, 20_000))
-    packets = collections.defaultdict(collections.deque)
+    packets = []
     now = 1_700_000_000 * SECOND
     with open(path, "wb") as file:
         for index in range(PACKETS):
@@ -42,8 +44,32 @@ def write_file(path):
             key = rng.choice(rng.choice([busy, brief]))
             length = rng.choice([40, 1500, rng.randrange(2**32)])
             file.write(LAYOUT.pack(time, *key, length))
-            packets[key].append((time, length))
+            packets.append((key, time, length))
     return packets
+
+
+def model_endings(packets):
+    """Yields the key, the number of packets and the reason of each record, in order."""
+    flows = collections.OrderedDict()  # The times of each open flow, least recently seen first.
+
+    def end(key, reason):
+        return key, len(flows.pop(key)), reason
+
+    for key, time, _ in packets:
+        while flows and time - max(next(iter(flows.values()))) > IDLE:
+            yield end(next(iter(flows)), "idle")
+        if key in flows:
+            first, last = min(flows[key]), max(flows[key])
+            if not first - IDLE <= time <= last + IDLE:
+                yield end(key, "idle")
+            elif not last - ACTIVE <= time <= first + ACTIVE:
+                yield end(key, "active")
+        elif len(flows) == SLOTS:
+            yield end(next(iter(flows)), "evicted")
+        flows.setdefault(key, []).append(time)
+        flows.move_to_end(key)
+    for key in list(flows):
+        yield end(key, "end")
 
 
 def key_of(record):
@@ -64,23 +90,30 @@ def micros(text):
 
 
 packets = write_file("in")
-file_bytes = sum(length for queue in packets.values() for _, length in queue)
-options = ["--table-size", "2000", "--idle-timeout", f"{IDLE}us", "--active-timeout", f"{ACTIVE}us"]
+file_bytes = sum(length for _, _, length in packets)
+options = ["--table-size", f"{SLOTS}", "--idle-timeout", f"{IDLE}us", "--active-timeout", f"{ACTIVE}us"]
 run = subprocess.run([os.environ["PROGRAM"], "in", *options], capture_output=True, text=True)
 assert run.returncode == 0, run.stderr
 
 # Each record has to account for exactly the next few packets of its key.
+queues = collections.defaultdict(collections.deque)
+for key, time, length in packets:
+    queues[key].append((time, length))
+
 reasons = collections.Counter()
+endings = model_endings(packets)
 for record in csv.DictReader(io.StringIO(run.stdout)):
-    queue = packets[key_of(record)]
+    key = key_of(record)
+    queue = queues[key]
     times, lengths = zip(*(queue.popleft() for _ in range(int(record["packets"]))))
     assert int(record["bytes"]) == sum(lengths), record
     assert (micros(record["first"]), micros(record["last"])) == (min(times), max(times)), record
     assert max(times) - min(times) <= ACTIVE, record
+    assert (key, len(times), record["reason"]) == next(endings), record
     reasons[record["reason"]] += 1
 
-assert not any(packets.values()), "some packets are in no record"
-assert len(reasons) == 4 and reasons["end"] <= 2000, reasons
+assert not any(queues.values()), "some packets are in no record"
+assert len(reasons) == 4 and reasons["end"] <= SLOTS, reasons
 assert run.stderr.splitlines() == [
     f"file:    packets={PACKETS} bytes={file_bytes} rejected=0",
     f"records: packets={PACKETS} bytes={file_bytes} count={sum(reasons.values())}",
