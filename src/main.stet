@@ -21,6 +21,17 @@ data Options {
 
 Options is cli.Cli { file as "FILE" }
 
+// Every packet goes to a meter that has the table size and the timeouts of the command line.
+claim before Meter.count(counting, _) {
+  last cli.read<Options>(_, _, _, _, _) returned options and follows(counting, options)
+}
+
+spec fn follows(flow_meter: Meter, options: Options) -> Bool {
+  flow_meter.flows.capacity == options.table_size
+    and flow_meter.timeouts.idle == options.idle_timeout
+    and flow_meter.timeouts.active == options.active_timeout
+}
+
 fn write_records(records: [Record], edit totals: Totals, write: fn([u8]) fails io.Error) {
   claim totals.in_file == old totals.in_file
   claim if succeeds {
@@ -40,6 +51,11 @@ fn meter_input(edit input: io.Reader, options: Options, write: fn([u8]) fails io
   // The records add up to the file.
   claim if succeeds { result.in_records == result.in_file }
 
+  // The table never holds more flows than the user allowed.
+  claim every Meter.count(counted, _) returned _ {
+    counted.flows.flows().size <= options.table_size
+  }
+
   // No record that is written spans longer than the user's active timeout.
   claim before report.record_line(record) {
     meter.lasts_at_most(record.flow, options.active_timeout)
@@ -49,6 +65,7 @@ fn meter_input(edit input: io.Reader, options: Options, write: fn([u8]) fails io
   var flow_meter = Meter.new(options.table_size, timeouts), totals = Totals {}
   write(report.column_names)
   while input.fill(header.size) > 0 {
+    invariant follows(flow_meter, options)
     invariant totals.in_file.bytes == totals.in_records.bytes + flow_meter.flows.total(:bytes(none))
     invariant totals.in_file.packets
       == totals.in_records.packets + flow_meter.flows.total(:packets(none))

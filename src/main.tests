@@ -50,6 +50,16 @@ test "each timeout has its own option" with scenarios {
   })
 }
 
+test "the timeouts are 15 seconds and 30 minutes by default" with scenarios {
+  steady = List.filled_by(121, step => sample_packet(1, step * 15s))
+  packets = steady + [sample_packet(1, 30m + 1us), sample_packet(1, 30m + 15s + 2us)]
+  with_file(packets.flat_map(packet => packet.encode()), () => {
+    endings =
+      run_command("in").stdout.lines()[1..].map(line => line.split(',').list()[7..].join(","))
+    expect endings == ["121,12100,active", "1,100,idle", "1,100,end"]
+  })
+}
+
 test "an empty file has no records" with scenarios {
   with_file([], () => {
     outcome = run_command("in")

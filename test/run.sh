@@ -33,6 +33,13 @@ head -c 49 in > short
 expect_exit 1 "$PROGRAM" short
 expect_text err 'the file ends partway through it'
 
+# The table has 65,536 slots by default, so one flow more evicts one.
+python3 -c 'import struct, sys
+for source in range(65537):
+    sys.stdout.buffer.write(struct.pack(">20xI20xBBI", source, 4, 17, 60))' > crowd
+expect_exit 0 "$PROGRAM" crowd
+expect_text err 'evicted=1 end=65536'
+
 expect_exit 2 "$PROGRAM" missing
 expect_text err 'no such file or folder'
 
