@@ -47,7 +47,7 @@ pub table Rejection | message: LogLine {
 fn fits_ipv4(address: U128) -> Bool { address.high == 0 and address.low <= 0xffff_ffff }
 
 // Which bytes are a header, in the layout's own terms.
-spec fn is_valid(bytes: [u8]) -> Bool {
+pub spec fn is_valid(bytes: [u8]) -> Bool {
   bytes.size == size
     and bytes.load_be64(0) <= max_micros
     and (bytes[44] == 6
@@ -70,6 +70,20 @@ spec fn spells(bytes: [u8], header: Header) -> Bool {
     and header.length == bytes.load_be32(46)
 }
 
+// The packets that a file lists, in order. The file is cut every 50 bytes, and each piece that is a
+// valid header gives one packet.
+pub spec fn packets_in(file: [u8]) -> [Header] {
+  if file.is_empty() { return [] }
+  start = (file.size - 1) / size * size
+  piece = file[start..]
+  packets_in(file[..start])
+    + if is_valid(piece) {
+      [decode(piece) catch _ { never }]
+    } else {
+      []
+    }
+}
+
 // Decodes one header. `bytes` is shorter than `size` only at the end of a file.
 pub fn decode(bytes: [u8]) -> Header {
   require bytes.size <= size
@@ -78,6 +92,7 @@ pub fn decode(bytes: [u8]) -> Header {
   claim succeeds == is_valid(bytes)
   claim if succeeds { spells(bytes, result) }
   claim never panics
+  claim terminates
 
   if bytes.size < size { fail Rejection.cut_short }
 

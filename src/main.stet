@@ -3,6 +3,7 @@
 // Reads packet headers, writes flow records to standard output and the totals to standard error.
 import cli
 import io
+import system
 import ./flow_table { Capacity }
 import ./header
 import ./meter { Meter, Record, Timeout, Timeouts }
@@ -20,6 +21,9 @@ data Options {
 }
 
 Options is cli.Cli { file as "FILE" }
+
+// Nothing writes to the input. That would make `io.holds` false, and the claims that use it empty.
+claim never uses files except [files.read]
 
 // Every packet goes to a meter that has the table size and the timeouts of the command line.
 claim before Meter.count(counting, _) {
@@ -48,6 +52,13 @@ fn write_records(records: [Record], edit totals: Totals, write: fn([u8]) fails i
 
 // Meters all of the input. It holds only the table in memory, so the input can be any size.
 fn meter_input(edit input: io.Reader, options: Options, write: fn([u8]) fails io.Error) -> Totals {
+  proved require input.position() == 0 and input.end == system.no_limit
+
+  // Each header of the input is counted once, as a packet or as rejected.
+  claim every file: List<u8> {
+    if succeeds and io.holds(input.name, file) { result.describes(file) }
+  }
+
   // The records add up to the file.
   claim if succeeds { result.in_records == result.in_file }
 
@@ -66,6 +77,13 @@ fn meter_input(edit input: io.Reader, options: Options, write: fn([u8]) fails io
   write(report.column_names)
   while input.fill(header.size) > 0 {
     invariant follows(flow_meter, options)
+    invariant input.name == old input.name and input.end == system.no_limit
+    invariant every file: List<u8> {
+      if io.holds(input.name, file) {
+        is_between_headers(input.position(), file) and totals.describes(file[..input.position()])
+      }
+    }
+
     invariant totals.in_file.bytes == totals.in_records.bytes + flow_meter.flows.total(:bytes(none))
     invariant totals.in_file.packets
       == totals.in_records.packets + flow_meter.flows.total(:packets(none))
@@ -83,9 +101,18 @@ fn meter_input(edit input: io.Reader, options: Options, write: fn([u8]) fails io
   totals
 }
 
+spec fn is_between_headers(position: Int, file: [u8]) -> Bool {
+  position == file.size or (0 <= position < file.size and position % header.size == 0)
+}
+
 // Takes the next header from the input's buffer. If it's rejected, says why and returns none.
 // Headers have a fixed size, so the next one can still be read.
 fn read_header(edit input: io.Reader) -> header.Header? {
+  spec piece = (old input).buffered().first_items(header.size)
+  claim input.position() == (old input).position() + piece.size
+  claim (result is not none) == header.is_valid(piece)
+  claim if result is some(packet) { packet == header.decode(piece) }
+
   offset = input.position()
   bytes = input.buffered().first_items(header.size)
   packet: header.Header? = header.decode(bytes) catch rejection {

@@ -38,6 +38,14 @@ pub data Totals {
   rejected_headers: Int = 0,
 }
 
+// True if the totals for the file are those of its contents.
+pub spec fn Totals.describes(self, file: [u8]) -> Bool {
+  packets = header.packets_in(file)
+  @in_file.packets == packets.size
+    and @in_file.bytes == packets.sum(packet => packet.length)
+    and @rejected_headers == file.size.ceil_div(header.size) - packets.size
+}
+
 pub fn Totals.add_packet(edit self, packet: Header) {
   @in_file.packets += 1
   @in_file.bytes += packet.length

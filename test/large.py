@@ -3,6 +3,7 @@
 
 The file is written here from the documented layout, so this also checks the program's reading of
 it. It mixes IPv4 with IPv6 and busy flows with brief ones, and some packets are out of order.
+A few headers are damaged, and the last is cut short.
 The order of the records and their reasons are compared with a model of the rules in NOTES.md.
 """
 import collections
@@ -21,6 +22,7 @@ SECOND = 1_000_000
 IDLE, ACTIVE = 2 * SECOND, 5 * SECOND
 LAYOUT = struct.Struct(">Q16s16sHHBBI")
 EPOCH = datetime.datetime(1970, 1, 1, tzinfo=datetime.timezone.utc)
+REJECTION = "flowmeter: rejected the header at byte"
 rng = random.Random(1)
 
 
@@ -31,9 +33,9 @@ def random_key():
 
 
 def write_file(path):
-    """Returns the packets as (key, time, length), in the order of the file."""
+    """Returns the packets in order as (key, time, length), and the offsets of the bad headers."""
     busy, brief = ([random_key() for _ in range(count)] for count in (50, 20_000))
-    packets = []
+    packets, rejected = [], []
     now = 1_700_000_000 * SECOND
     with open(path, "wb") as file:
         for index in range(PACKETS):
@@ -45,7 +47,12 @@ def write_file(path):
             length = rng.choice([40, 1500, rng.randrange(2**32)])
             file.write(LAYOUT.pack(time, *key, length))
             packets.append((key, time, length))
-    return packets
+            if rng.random() < 0.001:
+                rejected.append(file.tell())
+                file.write(b"\xff" + rng.randbytes(LAYOUT.size - 1))  # Its time is too late.
+        rejected.append(file.tell())
+        file.write(LAYOUT.pack(time, *key, length)[:-1])
+    return packets, rejected
 
 
 def model_endings(packets):
@@ -89,11 +96,11 @@ def micros(text):
     return (moment - EPOCH) // datetime.timedelta(microseconds=1)
 
 
-packets = write_file("in")
+packets, rejected = write_file("in")
 file_bytes = sum(length for _, _, length in packets)
 options = ["--table-size", f"{SLOTS}", "--idle-timeout", f"{IDLE}us", "--active-timeout", f"{ACTIVE}us"]
 run = subprocess.run([os.environ["PROGRAM"], "in", *options], capture_output=True, text=True)
-assert run.returncode == 0, run.stderr
+assert run.returncode == 1, run.stderr
 
 # Each record has to account for exactly the next few packets of its key.
 queues = collections.defaultdict(collections.deque)
@@ -115,7 +122,15 @@ for record in csv.DictReader(io.StringIO(run.stdout)):
 assert not any(queues.values()), "some packets are in no record"
 assert len(reasons) == 4 and reasons["end"] <= SLOTS, reasons
 assert run.stderr.splitlines() == [
-    f"file:    packets={PACKETS} bytes={file_bytes} rejected=0",
+    *(f"{REJECTION} {at}: its time is after the year 9999" for at in rejected[:-1]),
+    f"{REJECTION} {rejected[-1]}: the file ends partway through it",
+    f"file:    packets={PACKETS} bytes={file_bytes} rejected={len(rejected)}",
     f"records: packets={PACKETS} bytes={file_bytes} count={sum(reasons.values())}",
     "reasons: " + " ".join(f"{name}={reasons[name]}" for name in ("idle", "active", "evicted", "end")),
 ], run.stderr
+
+# A pipe delivers the same file in other pieces.
+with open("in", "rb") as file:
+    command = [os.environ["PROGRAM"], "-", *options]
+    piped = subprocess.run(command, input=file.read(), capture_output=True)
+assert (piped.returncode, piped.stdout.decode(), piped.stderr.decode()) == (1, run.stdout, run.stderr)
