@@ -61,6 +61,7 @@ For every input and every choice of options:
 
 - Each header of the input is read once, and is counted in the `file` totals as a packet or as rejected.
 - For each flow, the bytes and packets in its records add up to exactly those of its decoded headers. The two totals of a finished run agree.
+- Each packet is in exactly one record. A record's `first` and `last` are the times of its earliest and latest packets.
 - No record spans longer than the active timeout, even if packets are out of order.
 - The meter uses the table size and the timeouts of the command line, and the table never holds more flows than `--table-size`.
 - Before the file ends, a flow is ended only if the reason in its record is true. For `evicted`, that covers only the table being full.
@@ -70,7 +71,6 @@ For every input and every choice of options:
 ## What's only tested
 
 - The flow that is evicted is the least recently seen, and an idle flow is written as soon as a packet shows it to be idle. The whole command is compared with simple models, on packets in order of time and out of it.
-- A record's `first` and `last` are the times of its earliest and latest packets.
 - The options' names and defaults, the exit codes, and the text that is printed. That includes a printed address parsing back to the header's bytes.
 
 Counters are checked for overflow at run time, which would take 2^63 packets.

@@ -23,6 +23,27 @@ pub fn Flow.plus(self, packet: Header) -> Flow {
   }
 }
 
+// True if `flow` counts exactly these packets, and has the times of their earliest and latest.
+pub spec fn sums_up(flow: Flow, packets: [Header]) -> Bool {
+  flow.packets == packets.size
+    and flow.bytes == packets.sum(packet => packet.length)
+    and (every packet in packets {
+      packet.key == flow.key and flow.first <= packet.time <= flow.last
+    })
+    and (any packet in packets { packet.time == flow.first })
+    and (any packet in packets { packet.time == flow.last })
+}
+
+// True if `packets` can be cut into runs, so that each of `flows` sums up the next run. Every
+// packet is then in exactly one of them.
+pub spec fn accounts_for(flows: [Flow], packets: [Header]) -> Bool {
+  last = flows.last() else return packets.is_empty()
+  start = packets.size - last.packets
+  0 <= start < packets.size
+    and sums_up(last, packets[start..])
+    and accounts_for(flows[..flows.size - 1], packets[..start])
+}
+
 // Something that metering mustn't lose or count twice. A claim about every Measure covers the
 // bytes and the packets, both of all flows together and of each key by itself.
 pub type Measure = bytes(FlowKey?) | packets(FlowKey?)

@@ -33,6 +33,12 @@ pub spec fn FlowTable.has(self, key: FlowKey) -> Bool {
   any flow in @flows() { flow.key == key }
 }
 
+// The flow that has this key, as a list of one or none.
+pub spec fn FlowTable.flows_of(self, key: FlowKey) -> [Flow] {
+  if @oldest is some(flow) and flow.key == key { return [flow] }
+  if lru.value_of(@newer, key) is some(flow) { [flow] } else { [] }
+}
+
 pub spec fn FlowTable.total(self, measure: Measure) -> Int {
   @flows().sum(flow => measure.of_flow(flow))
 }
@@ -44,6 +50,10 @@ pub spec fn FlowTable.is_without(self, larger: FlowTable, flow: Flow) -> Bool {
     and larger.flows().has(flow)
     and not @has(flow.key)
     and (every kept in @flows() { larger.flows().has(kept) })
+    and larger.flows_of(flow.key) == [flow]
+    and (every key: FlowKey {
+      @flows_of(key) == if key == flow.key { [] } else { larger.flows_of(key) }
+    })
     and every measure: Measure {
       @total(measure) == larger.total(measure) - measure.of_flow(flow)
     }
@@ -51,12 +61,16 @@ pub spec fn FlowTable.is_without(self, larger: FlowTable, flow: Flow) -> Bool {
 
 pub fn FlowTable.new(capacity: Capacity) -> FlowTable {
   claim result.capacity == capacity and result.flows().size == 0
+  claim every key: FlowKey { result.flows_of(key) == [] }
 
   FlowTable { capacity, oldest: none, newer: lru.Lru.new(max_entries: capacity, max_weight: 0) }
 }
 
 pub fn FlowTable.size(self) -> Int {
   claim result == @flows().size and result <= @capacity
+  claim if result == 0 {
+    every key: FlowKey { @flows_of(key) == [] }
+  }
 
   if @oldest is none { 0 } else { 1 + @newer.size() }
 }
@@ -93,6 +107,7 @@ pub fn FlowTable.remove_oldest(edit self) -> Flow? {
 // Looks up a flow, which doesn't count as seeing it.
 pub fn FlowTable.get(self, key: FlowKey) -> Flow? {
   claim if result is some(flow) { flow.key == key and @flows().has(flow) } else { not @has(key) }
+  claim @flows_of(key) == if result is some(flow) { [flow] } else { [] }
 
   if @oldest?.key == key { @oldest } else { @newer.entries[try @newer.peek_index(key)].value }
 }
@@ -103,6 +118,10 @@ pub fn FlowTable.update(edit self, current: Flow, flow: Flow) {
 
   claim @capacity == old @capacity and @flows().size == (old self).flows().size
   claim @flows().has(flow)
+  claim every key: FlowKey {
+    @flows_of(key) == if key == flow.key { [flow] } else { (old self).flows_of(key) }
+  }
+
   claim every kept in @flows() { kept == flow or (old self).flows().has(kept) }
   claim every measure: Measure {
     @total(measure) == (old self).total(measure) - measure.of_flow(current) + measure.of_flow(flow)

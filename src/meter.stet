@@ -1,7 +1,9 @@
 // Groups packets into flows, and decides when each flow ends and becomes a record.
-import ./flow { Flow, Measure }
+part meter_proofs
+
+import ./flow { Flow, Measure, accounts_for }
 import ./flow_table { Capacity, FlowTable }
-import ./header { Header, Time }
+import ./header { FlowKey, Header, Time }
 
 // Why a flow's record was written.
 pub type Reason = idle | active | evicted | end
@@ -11,8 +13,46 @@ pub data Record { flow: Flow, reason: Reason }
 pub type Timeout = Duration where it >= 0s, "can't be negative"
 pub data Timeouts { idle: Timeout, active: Timeout }
 
-pub type Meter { pub readonly timeouts: Timeouts, pub readonly flows: FlowTable }
+// `packets` is all that it has been given, and `records` all that it has returned.
+pub type Meter {
+  pub readonly timeouts: Timeouts,
+  pub readonly flows: FlowTable,
+  pub readonly packets: ProofOnly<List<Header>> = proof_only([]),
+  pub readonly records: ProofOnly<List<Record>> = proof_only([]),
+}
   claim every flow in @flows.flows() { lasts_at_most(flow, @timeouts.active) }
+
+  claim keeps_accounts(@records, @flows, @packets)
+
+// True if each packet is in exactly one record or open flow, of its own key.
+spec fn keeps_accounts(records: [Record], flows: FlowTable, packets: [Header]) -> Bool {
+  every key: FlowKey {
+    accounts_for(flows_of(records, key) + flows.flows_of(key), packets_of(packets, key))
+  }
+}
+
+pub spec fn flows_of(records: [Record], key: FlowKey) -> [Flow] {
+  records.filter(record => record.flow.key == key).map(record => record.flow)
+}
+
+pub spec fn packets_of(packets: [Header], key: FlowKey) -> [Header] {
+  packets.filter(packet => packet.key == key)
+}
+
+// True if each packet is in exactly one record, of its own key. A key's first record sums up its
+// first few packets, its second record the next few, and so on.
+pub spec fn covers(records: [Record], packets: [Header]) -> Bool {
+  every key: FlowKey {
+    accounts_for(flows_of(records, key), packets_of(packets, key))
+  }
+}
+
+// True if each flow of `before` is now either in `records` or still in `flows`.
+spec fn moves_to(records: [Record], flows: FlowTable, before: FlowTable) -> Bool {
+  every key: FlowKey {
+    flows_of(records, key) + flows.flows_of(key) == before.flows_of(key)
+  }
+}
 
 pub spec fn lasts_at_most(flow: Flow, limit: Duration) -> Bool {
   flow.last.micros() - flow.first.micros() <= limit.micros()
@@ -38,13 +78,15 @@ pub spec fn total(records: [Record], measure: Measure) -> Int {
 
 pub fn Meter.new(table_size: Capacity, timeouts: Timeouts) -> Meter {
   claim result.flows.capacity == table_size and result.flows.flows().size == 0
-  claim result.timeouts == timeouts
+  claim result.timeouts == timeouts and result.packets == [] and result.records == []
 
   Meter { timeouts, flows: FlowTable.new(table_size) }
 }
 
 // Counts a packet, and returns the records of the flows that its arrival ends.
 pub fn Meter.count(edit self, packet: Header) -> List<Record> {
+  claim @packets == old @packets + [packet] and @records == old @records + result
+
   // Nothing is lost, counted twice or moved to another key.
   claim every measure: Measure {
     @flows.total(measure) + total(result, measure)
@@ -73,6 +115,9 @@ pub fn Meter.count(edit self, packet: Header) -> List<Record> {
     @flows.add(Flow.of(packet))
   }
 
+  proof counting_keeps_accounts(@records, records, old @flows, @flows, @packets, packet)
+  @packets = proof_only(@packets + [packet])
+  @records = proof_only(@records + records)
   records
 }
 
@@ -93,7 +138,7 @@ fn end_idle_flows(edit flows: FlowTable, timeouts: Timeouts, now: Time) -> List<
     flows.total(measure) + total(result, measure) == (old flows).total(measure)
   }
 
-  claim flows.capacity == old flows.capacity
+  claim flows.capacity == old flows.capacity and moves_to(result, flows, old flows)
   claim every flow in flows.flows() { (old flows).flows().has(flow) }
   claim every record in result {
     record.reason == :idle
@@ -103,6 +148,8 @@ fn end_idle_flows(edit flows: FlowTable, timeouts: Timeouts, now: Time) -> List<
 
   var records = List<Record>()
   while flows.oldest is some(oldest) and now - oldest.last > timeouts.idle {
+    invariant moves_to(records, flows, old flows)
+
     records.push(end_oldest(edit flows, :idle))
   }
 
@@ -114,6 +161,8 @@ pub fn Meter.flush(edit self) -> List<Record> {
   claim every measure: Measure { total(result, measure) == (old @flows).total(measure) }
   claim every record in result { lasts_at_most(record.flow, @timeouts.active) }
   claim @flows.flows().size == 0 and @timeouts == old @timeouts
+  claim @packets == old @packets and @records == old @records + result
+  claim covers(@records, @packets)
 
   var records = List<Record>()
   while @flows.size() > 0 {
@@ -121,9 +170,12 @@ pub fn Meter.flush(edit self) -> List<Record> {
       @flows.total(measure) + total(records, measure) == (old @flows).total(measure)
     }
 
+    invariant moves_to(records, @flows, old @flows)
+
     records.push(end_oldest(edit @flows, :end))
   }
 
+  @records = proof_only(@records + records)
   records
 }
 

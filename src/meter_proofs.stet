@@ -1,0 +1,85 @@
+// Why a Meter has each packet in exactly one record or open flow.
+part of meter
+
+import ./flow { sums_up }
+
+// True if `after` is `before` with `packet` counted, either in a new flow or in its only one.
+spec fn takes_in(after: [Flow], before: [Flow], packet: Header) -> Bool {
+  if after.size == before.size + 1 {
+    after[..before.size] == before and sums_up(after[before.size], [packet])
+  } else {
+    after.size == 1 and before.size == 1 and is_plus(after[0], before[0], packet)
+  }
+}
+
+spec fn is_plus(after: Flow, before: Flow, packet: Header) -> Bool {
+  after.key == before.key == packet.key
+    and after.first == min(before.first, packet.time)
+    and after.last == max(before.last, packet.time)
+    and after.packets == before.packets + 1
+    and after.bytes == before.bytes + packet.length
+}
+
+proof fn accounts_for_one_more(
+  ended: [Flow],
+  after: [Flow],
+  before: [Flow],
+  packets: [Header],
+  packet: Header,
+) {
+  require accounts_for(ended + before, packets), takes_in(after, before, packet)
+
+  claim accounts_for(ended + after, packets + [packet])
+
+  if after.size == before.size {
+    start = packets.size - before[0].packets
+    prove (packets + [packet])[start..] == packets[start..] + [packet]
+    prove (packets + [packet])[..start] == packets[..start]
+    prove (ended + after)[..ended.size] == ended
+    prove (ended + before)[..ended.size] == ended
+  } else {
+    prove (ended + after)[..ended.size + before.size] == ended + before
+    prove (packets + [packet])[..packets.size] == packets
+    prove (packets + [packet])[packets.size..] == [packet]
+  }
+}
+
+// The accounts still hold after a packet that changes only its own key's flows.
+proof fn counting_keeps_accounts(
+  ended: [Record],
+  records: [Record],
+  before: FlowTable,
+  after: FlowTable,
+  packets: [Header],
+  packet: Header,
+) {
+  spec own = flows_of(records, packet.key) + after.flows_of(packet.key)
+
+  require keeps_accounts(ended, before, packets)
+  require takes_in(own, before.flows_of(packet.key), packet)
+  require every key: FlowKey {
+    key == packet.key or flows_of(records, key) + after.flows_of(key) == before.flows_of(key)
+  }
+
+  claim keeps_accounts(ended + records, after, packets + [packet])
+
+  key = packet.key
+  accounts_for_one_more(
+    flows_of(ended, key),
+    own,
+    before.flows_of(key),
+    packets_of(packets, key),
+    packet,
+  )
+  prove every other: FlowKey {
+    accounts_for(
+      flows_of(ended + records, other) + after.flows_of(other),
+      packets_of(packets + [packet], other),
+    )
+  } by {
+    prove flows_of(ended + records, other) == flows_of(ended, other) + flows_of(records, other)
+    prove flows_of(ended + records, other) + after.flows_of(other)
+      == flows_of(ended, other) + (flows_of(records, other) + after.flows_of(other))
+    cases other == key
+  }
+}
