@@ -66,11 +66,12 @@ For every input and every choice of options:
 - The meter uses the table size and the timeouts of the command line, and the table never holds more flows than `--table-size`.
 - Before the file ends, a flow is ended only if the reason in its record is true. For `evicted`, that covers only the table being full.
 - Decoding yields every field of a valid header, and rejects any other header whole.
-- A decoded header that is encoded again gives the same 50 bytes, addresses included.
+- A record's line has ten columns, which parse back to its times, key, counts and reason. The addresses parse back to the bytes that the header had.
+- A decoded header that is encoded again gives the same 50 bytes. Only the tests encode headers.
 
 ## What's only tested
 
 - The flow that is evicted is the least recently seen, and an idle flow is written as soon as a packet shows it to be idle. The whole command is compared with simple models, on packets in order of time and out of it.
-- The options' names and defaults, the exit codes, and the text that is printed. That includes a printed address parsing back to the header's bytes.
+- The options' names and defaults, the exit codes, and the text on standard error.
 
 Counters are checked for overflow at run time, which would take 2^63 packets.
