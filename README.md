@@ -60,11 +60,12 @@ A header is rejected if it is cut short, has another IP version, has an IPv4 add
 For every input and every choice of options:
 
 - Each header of the input is read once, and is counted in the `file` totals as a packet or as rejected.
-- For each flow, the bytes and packets in its records add up to exactly those of its decoded headers. The two totals of a finished run agree.
+- The output is the column names and a line for each record. For each flow, the bytes and packets in its printed records add up to exactly those of its decoded headers. The two totals of a finished run agree.
 - Each packet is in exactly one record. A record's `first` and `last` are the times of its earliest and latest packets.
 - No record spans longer than the active timeout, even if packets are out of order.
 - The meter uses the table size and the timeouts of the command line, and the table never holds more flows than `--table-size`.
 - Before the file ends, a flow is ended only if the reason in its record is true. For `evicted`, that covers only the table being full.
+- A run that fails to read or write doesn't flush the table or print totals, and exits with 2. A finished run exits with 1 if a header was rejected, and otherwise with 0.
 - Decoding yields every field of a valid header, and rejects any other header whole.
 - A record's line has ten columns, which parse back to its times, key, counts and reason. The addresses parse back to the bytes that the header had.
 - A decoded header that is encoded again gives the same 50 bytes. Only the tests encode headers.
@@ -72,6 +73,6 @@ For every input and every choice of options:
 ## What's only tested
 
 - The flow that is evicted is the least recently seen, and an idle flow is written as soon as a packet shows it to be idle. The whole command is compared with simple models, on packets in order of time and out of it.
-- The options' names and defaults, the exit codes, and the text on standard error.
+- The options' names and defaults, and the text on standard error.
 
 Counters are checked for overflow at run time, which would take 2^63 packets.

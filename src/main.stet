@@ -25,6 +25,10 @@ Options is cli.Cli { file as "FILE" }
 // Nothing writes to the input. That would make `io.holds` false, and the claims that use it empty.
 claim never uses files except [files.read]
 
+// Apart from help with the command line, all the output comes from one call of `meter_input`.
+claim never uses Stdout except [cli.read, cli.report, meter_input]
+claim before meter_input(_, _) { meter_input never called }
+
 // Every packet goes to a meter that has the table size and the timeouts of the command line.
 claim before Meter.count(counting, _) {
   last cli.read<Options>(_, _, _, _, _) returned options and follows(counting, options)
@@ -36,27 +40,21 @@ spec fn follows(flow_meter: Meter, options: Options) -> Bool {
     and flow_meter.timeouts.active == options.active_timeout
 }
 
-fn write_records(records: [Record], edit totals: Totals, write: fn([u8]) fails io.Error) {
-  claim totals.in_file == old totals.in_file
-  claim if succeeds {
-    totals.in_records.bytes == old totals.in_records.bytes + meter.total(records, :bytes(none))
-      and totals.in_records.packets
-        == old totals.in_records.packets + meter.total(records, :packets(none))
-  }
-
-  for record in records {
-    write(report.record_line(record))
-    totals.add_record(record)
-  }
-}
-
 // Meters all of the input. It holds only the table in memory, so the input can be any size.
-fn meter_input(edit input: io.Reader, options: Options, write: fn([u8]) fails io.Error) -> Totals {
+fn meter_input(edit input: io.Reader, options: Options) -> Totals {
   proved require input.position() == 0 and input.end == system.no_limit
 
-  // Each header of the input is counted once, as a packet or as rejected.
+  // It prints the column names and a line for each of `result.records`, and nothing else.
+  claim if succeeds { io.printed() == report.csv(result.records) }
+
+  // Each header of the input is counted once, as a packet or as rejected. Each packet is in exactly
+  // one of the printed records, and each key's records add up to its packets.
   claim every file: List<u8> {
-    if succeeds and io.holds(input.name, file) { result.describes(file) }
+    if succeeds and io.holds(input.name, file) {
+      result.describes(file)
+        and meter.covers(result.records, header.packets_in(file))
+        and meter.adds_up(result.records, header.packets_in(file))
+    }
   }
 
   // The records add up to the file.
@@ -72,37 +70,70 @@ fn meter_input(edit input: io.Reader, options: Options, write: fn([u8]) fails io
     meter.lasts_at_most(record.flow, options.active_timeout)
   }
 
+  // It stops at a failure to read or write, and doesn't flush the table.
+  claim before Meter.flush(_) { io.Reader.fill never failed and flush_output never failed }
+  claim if succeeds { io.Reader.fill never failed and flush_output never failed }
+
   timeouts = Timeouts { idle: options.idle_timeout, active: options.active_timeout }
   var flow_meter = Meter.new(options.table_size, timeouts), totals = Totals {}
-  write(report.column_names)
+  Stdout.write(report.column_names)
   while input.fill(header.size) > 0 {
     invariant follows(flow_meter, options)
     invariant input.name == old input.name and input.end == system.no_limit
     invariant every file: List<u8> {
       if io.holds(input.name, file) {
-        is_between_headers(input.position(), file) and totals.describes(file[..input.position()])
+        has_read(file, input.position(), flow_meter.packets, totals.rejected_headers)
       }
     }
 
+    invariant totals.counts(flow_meter.packets) and totals.records == flow_meter.records
+    invariant io.printed() == report.csv(totals.records)
     invariant totals.in_file.bytes == totals.in_records.bytes + flow_meter.flows.total(:bytes(none))
     invariant totals.in_file.packets
       == totals.in_records.packets + flow_meter.flows.total(:packets(none))
 
-    packet = read_header(edit input) else {
+    if read_header(edit input) is some(packet) {
+      totals.add_packet(packet)
+      write_records(flow_meter.count(packet), edit totals)
+    } else {
       totals.rejected_headers += 1
-      continue
     }
 
-    totals.add_packet(packet)
-    write_records(flow_meter.count(packet), edit totals, write)
+    // The next read would flush the output anyway, but wouldn't say if any was lost.
+    if input.buffered().size < header.size { flush_output() }
   }
 
-  write_records(flow_meter.flush(), edit totals, write)
+  write_records(flow_meter.flush(), edit totals)
+  flush_output()
   totals
 }
 
-spec fn is_between_headers(position: Int, file: [u8]) -> Bool {
-  position == file.size or (0 <= position < file.size and position % header.size == 0)
+// True if `position` is between two headers of the file, and those before it were these packets and
+// this many that were rejected.
+spec fn has_read(file: [u8], position: Int, packets: [header.Header], rejected: Int) -> Bool {
+  (position == file.size or (0 <= position < file.size and position % header.size == 0))
+    and packets == header.packets_in(file[..position])
+    and packets.size + rejected == position.ceil_div(header.size)
+}
+
+// This calls `Stdout.write` itself, since a claim can't see what's printed through a callback.
+fn write_records(records: [Record], edit totals: Totals) {
+  claim io.printed() == records.flat_map(record => report.line_of(record))
+  claim totals.records == old totals.records + records
+  claim totals.in_file == old totals.in_file
+  claim totals.in_records.bytes == old totals.in_records.bytes + meter.total(records, :bytes(none))
+  claim totals.in_records.packets
+    == old totals.in_records.packets + meter.total(records, :packets(none))
+
+  for record in records {
+    Stdout.write(report.record_line(record))
+    totals.add_record(record)
+  }
+}
+
+// Fails if any output has been lost, now or earlier.
+fn flush_output() {
+  io.with_stdout(_ => {})
 }
 
 // Takes the next header from the input's buffer. If it's rejected, says why and returns none.
@@ -125,12 +156,22 @@ fn read_header(edit input: io.Reader) -> header.Header? {
 }
 
 fn run(options: Options) -> Totals {
-  var input = io.reader_or_stdin(options.file.path()), totals = Totals {}
-  io.with_stdout(write => { totals = meter_input(edit input, options, write) })
-  totals
+  var input = io.reader_or_stdin(options.file.path())
+  meter_input(edit input, options)
 }
 
 fn main() -> u8 {
+  // Only a run that finished prints totals. Its exit code says whether any header was rejected.
+  claim before Totals.summary(shown) {
+    last meter_input returned totals and identical(shown, totals)
+  }
+
+  claim every meter_input returned totals {
+    result == if totals.rejected_headers > 0 { 1 } else { 0 }
+  }
+
+  claim if run failed _ { result == 2 }
+
   options = cli.read<Options>("flowmeter") catch e { return cli.report(e) }
   totals = run(options) catch e { return io.report(exit_io_error, "flowmeter: {e}") }
   io.print_error(totals.summary())

@@ -21,8 +21,10 @@ pub type Meter {
   pub readonly records: ProofOnly<List<Record>> = proof_only([]),
 }
   claim every flow in @flows.flows() { lasts_at_most(flow, @timeouts.active) }
-
   claim keeps_accounts(@records, @flows, @packets)
+  claim every measure: Measure {
+    total(@records, measure) + @flows.total(measure) == total_sent(@packets, measure)
+  }
 
 // True if each packet is in exactly one record or open flow, of its own key.
 spec fn keeps_accounts(records: [Record], flows: FlowTable, packets: [Header]) -> Bool {
@@ -74,6 +76,15 @@ spec fn has_cause(record: Record, packet: Header, timeouts: Timeouts, flows: Flo
 
 pub spec fn total(records: [Record], measure: Measure) -> Int {
   records.sum(record => measure.of_flow(record.flow))
+}
+
+pub spec fn total_sent(packets: [Header], measure: Measure) -> Int {
+  packets.sum(packet => measure.of(packet.key, 1, packet.length))
+}
+
+// True if the records have the packets' bytes and number, for each key and for all keys together.
+pub spec fn adds_up(records: [Record], packets: [Header]) -> Bool {
+  every measure: Measure { total(records, measure) == total_sent(packets, measure) }
 }
 
 pub fn Meter.new(table_size: Capacity, timeouts: Timeouts) -> Meter {
@@ -162,7 +173,7 @@ pub fn Meter.flush(edit self) -> List<Record> {
   claim every record in result { lasts_at_most(record.flow, @timeouts.active) }
   claim @flows.flows().size == 0 and @timeouts == old @timeouts
   claim @packets == old @packets and @records == old @records + result
-  claim covers(@records, @packets)
+  claim covers(@records, @packets) and adds_up(@records, @packets)
 
   var records = List<Record>()
   while @flows.size() > 0 {

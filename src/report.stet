@@ -10,6 +10,11 @@ import ./meter { Reason, Record }
 pub const column_names =
   "first,last,source,source_port,destination,destination_port,protocol,packets,bytes,reason\n"
 
+// All of the output of a run that has these records.
+pub spec fn csv(records: [Record]) -> [u8] {
+  column_names.bytes + records.flat_map(record => line_of(record))
+}
+
 // A record's line of CSV, in the terms of std's specifications.
 pub spec fn line_of(record: Record) -> [u8] { fields_of(record).join(",") + "\n" }
 
@@ -57,6 +62,8 @@ fn time_text(moment: Time) -> Text {
 }
 
 fn ip_address(version: IpVersion, address: U128) -> Addr {
+  require version == :v6 or address.low <= 0xffff_ffff
+
   match version {
     :v4 => :v4(u32(address.low))
     :v6 => :v6(address.high, address.low)
@@ -120,20 +127,23 @@ spec fn reads_as_address(field: [u8], bytes: [u8]) -> Bool {
 pub data Traffic { packets: Int = 0, bytes: i128 = 0 }
 
 // `in_file` is added up from the headers and `in_records` from the records, so that a user can see
-// that they agree.
+// that they agree. `records` is all that `add_record` has been given.
 pub data Totals {
   in_file: Traffic = Traffic {},
   in_records: Traffic = Traffic {},
   records_by_reason: Map<Reason, Int> = Map(),
   rejected_headers: Int = 0,
+  records: ProofOnly<List<Record>> = proof_only([]),
 }
 
 // True if the totals for the file are those of its contents.
 pub spec fn Totals.describes(self, file: [u8]) -> Bool {
   packets = header.packets_in(file)
-  @in_file.packets == packets.size
-    and @in_file.bytes == packets.sum(packet => packet.length)
-    and @rejected_headers == file.size.ceil_div(header.size) - packets.size
+  @counts(packets) and @rejected_headers == file.size.ceil_div(header.size) - packets.size
+}
+
+pub spec fn Totals.counts(self, packets: [Header]) -> Bool {
+  @in_file.packets == packets.size and @in_file.bytes == packets.sum(packet => packet.length)
 }
 
 pub fn Totals.add_packet(edit self, packet: Header) {
@@ -145,6 +155,7 @@ pub fn Totals.add_record(edit self, record: Record) {
   @in_records.packets += record.flow.packets
   @in_records.bytes += record.flow.bytes
   @records_by_reason.increment(record.reason)
+  @records = proof_only(@records + [record])
 }
 
 pub fn Totals.summary(self) -> Text {

@@ -47,7 +47,22 @@ expect_text err 'no such file or folder'
 if [ -w /dev/full ]; then
   expect_exit 2 sh -c '"$PROGRAM" in > /dev/full'
   if grep -q 'records:' err; then echo "printed totals for lost output"; exit 1; fi
+
+  # The run stops there, even if its input never ends.
+  endless='import sys
+header = open("in", "rb").read()
+while True: sys.stdout.buffer.write(header * 1000)'
+  python3 -c "$endless" 2> /dev/null | expect_exit 2 sh -c 'timeout 60 "$PROGRAM" - > /dev/full'
 fi
+
+# A reader that is slow to start still gets every record.
+"$PROGRAM" crowd --table-size 1 2> err | { sleep 3; wc -l; } > out
+expect_text out 65538
+expect_text err 'count=65537'
+
+# There are no totals after a failure to read.
+expect_exit 2 "$PROGRAM" .
+if grep -q 'records:' err; then echo "printed totals for unread input"; exit 1; fi
 
 expect_exit 0 "$PROGRAM" --help
 expect_text out usage
