@@ -36,7 +36,7 @@ reasons: idle=1 active=0 evicted=0 end=1
 | `evicted` | a new flow needed a slot in a full table, and this was the least recently seen |
 | `end` | the file ended |
 
-The exit code is 0 if every header was metered, 1 if some were rejected, and 2 for a wrong command line or a failure to read or write. Memory depends on the number of flows in the table, at roughly 320 bytes each, and not on the size of the file.
+The exit code is 0 if every header was metered, 1 if some were rejected, and 2 for a wrong command line or a failure to read or write. Memory depends on the number of flows in the table, at roughly 340 bytes each, and not on the size of the file.
 
 ## The file
 
@@ -70,9 +70,13 @@ For every input and every choice of options:
 - A record's line has ten columns, which parse back to its times, key, counts and reason. The addresses parse back to the bytes that the header had.
 - A decoded header that is encoded again gives the same 50 bytes. Only the tests encode headers.
 
+## What's checked as it runs
+
+- The flow that is evicted is the least recently seen. std's `lru` keeps that order but claims nothing about it, so the table checks each flow that it updates or removes, and panics if one was passed over. It's proved that a run which finishes has evicted the right flow every time.
+
 ## What's only tested
 
-- The flow that is evicted is the least recently seen, and an idle flow is written as soon as a packet shows it to be idle. The whole command is compared with simple models, on packets in order of time and out of it.
+- An idle flow is written as soon as a packet shows it to be idle. The whole command is compared with simple models, on packets in order of time and out of it.
 - The options' names and defaults, and the text on standard error.
 
 Counters are checked for overflow at run time, which would take 2^63 packets.

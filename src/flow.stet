@@ -3,15 +3,23 @@ import ./header { FlowKey, Header, Time }
 
 // `first` and `last` are the earliest and latest times of its packets, in whatever order they came.
 // `bytes` is wide because a file of some 100 GB can list more bytes than an Int holds.
-pub data Flow { key: FlowKey, first: Time, last: Time, packets: Int, bytes: i128 }
+// `seen` is the number of packets in the file before the one that it counted last.
+pub data Flow { key: FlowKey, first: Time, last: Time, packets: Int, bytes: i128, seen: Int }
   where first <= last
 
-pub fn Flow.of(packet: Header) -> Flow {
-  Flow { key: packet.key, first: packet.time, last: packet.time, packets: 1, bytes: packet.length }
+pub fn Flow.of(packet: Header, seen: Int) -> Flow {
+  Flow {
+    key: packet.key,
+    first: packet.time,
+    last: packet.time,
+    packets: 1,
+    bytes: packet.length,
+    seen,
+  }
 }
 
 // Returns this flow with one more packet counted in it.
-pub fn Flow.plus(self, packet: Header) -> Flow {
+pub fn Flow.plus(self, packet: Header, seen: Int) -> Flow {
   proved require packet.key == @key
 
   Flow {
@@ -20,6 +28,7 @@ pub fn Flow.plus(self, packet: Header) -> Flow {
     last: max(@last, packet.time),
     packets: @packets + 1,
     bytes: @bytes + packet.length,
+    seen,
   }
 }
 

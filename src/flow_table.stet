@@ -22,11 +22,24 @@ pub type FlowTable { pub readonly capacity: Capacity, pub readonly oldest: Flow?
   claim lru.is_well_formed(@newer) and lru.is_within_limits(@newer)
   claim @newer.max_entries == @capacity and @newer.max_weight == 0
 
+  // lru claims nothing about its order, so the table checks it. A flow that the Lru passed over was
+  // seen before `oldest`, and can't be updated or removed without a panic. So a mistake never goes
+  // away, and a table that ends up empty has had its oldest flow first all along.
+  claim every method {
+    if @has_oldest_first() { (old self).has_oldest_first() }
+  }
+
 spec fn flows_in(cache: Cache) -> [Flow] { cache.entries.map(entry => entry.value) }
 
 // All the flows in the table. Only the first is in order of age.
 pub spec fn FlowTable.flows(self) -> [Flow] {
   if @oldest is some(flow) { [flow] + flows_in(@newer) } else { flows_in(@newer) }
+}
+
+pub spec fn FlowTable.has_oldest_first(self) -> Bool {
+  if @oldest is some(oldest) {
+    every flow in @flows() { oldest.seen <= flow.seen }
+  }
 }
 
 pub spec fn FlowTable.has(self, key: FlowKey) -> Bool {
@@ -78,6 +91,7 @@ pub fn FlowTable.size(self) -> Int {
 // Adds a flow as the newest.
 pub fn FlowTable.add(edit self, flow: Flow) {
   proved require @flows().size < @capacity and not @has(flow.key)
+  proved require every other in @flows() { other.seen < flow.seen }
 
   claim (old self).is_without(self, flow)
   claim @flows() == (old self).flows() + [flow]
@@ -101,6 +115,7 @@ pub fn FlowTable.remove_oldest(edit self) -> Flow? {
     if @oldest is some(next) { removal_subtracts(@newer, old @newer, next) }
   }
 
+  if @oldest is some(next) and next.seen < flow.seen { out_of_order() }
   flow
 }
 
@@ -115,6 +130,7 @@ pub fn FlowTable.get(self, key: FlowKey) -> Flow? {
 // Puts `flow` in place of `current`, which has the same key, and makes it the newest.
 pub fn FlowTable.update(edit self, current: Flow, flow: Flow) {
   proved require @flows().has(current) and current.key == flow.key
+  proved require every other in @flows() { other.seen < flow.seen }
 
   claim @capacity == old @capacity and @flows().size == (old self).flows().size
   claim @flows().has(flow)
@@ -122,7 +138,10 @@ pub fn FlowTable.update(edit self, current: Flow, flow: Flow) {
     @flows_of(key) == if key == flow.key { [flow] } else { (old self).flows_of(key) }
   }
 
-  claim every kept in @flows() { kept == flow or (old self).flows().has(kept) }
+  claim every kept in @flows() {
+    kept == flow or (kept.key != flow.key and (old self).flows().has(kept))
+  }
+
   claim every measure: Measure {
     @total(measure) == (old self).total(measure) - measure.of_flow(current) + measure.of_flow(flow)
   }
@@ -131,6 +150,7 @@ pub fn FlowTable.update(edit self, current: Flow, flow: Flow) {
     _ = @remove_oldest()
     @add(flow)
   } else {
+    if @oldest is some(oldest) and current.seen < oldest.seen { out_of_order() }
     at = @newer.find_index(flow.key) else panic("the flow isn't in the table")
     spec found = @newer
     @newer.value(at) = flow
@@ -139,6 +159,8 @@ pub fn FlowTable.update(edit self, current: Flow, flow: Flow) {
     prove flows_in(@newer) == flows_in(old @newer).with_item_at(at, flow)
   }
 }
+
+pub fn out_of_order() -> never { panic("a flow was passed over for a more recently seen one") }
 
 // True if each total of `cache` is that of `before`, less what `removed` counted.
 spec fn is_short_of(cache: Cache, before: Cache, removed: Flow) -> Bool {

@@ -6,10 +6,10 @@ type Step = see(FewPorts, u32) | remove_oldest
 
 test "the table acts like a list in order of age" (capacity: SmallCapacity, steps: List<Step>) {
   var flows = FlowTable.new(capacity), list = List<Flow>()
-  for step in steps {
+  for seen, step in steps {
     match step {
       :see(source_port, length) => {
-        flow = Flow.of(sample_packet(source_port, 0s, length))
+        flow = Flow.of(sample_packet(source_port, 0s, length), seen)
         current = flows.get(flow.key)
         expect current == list.filter(other => other.key == flow.key).first()
         list.retain(other => other.key != flow.key)

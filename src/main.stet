@@ -65,6 +65,11 @@ fn meter_input(edit input: io.Reader, options: Options) -> Totals {
     counted.flows.flows().size <= options.table_size
   }
 
+  // In a run that finishes, each evicted flow was the least recently seen.
+  claim if succeeds {
+    every Meter.count(counted, _) returned records { counted.evicted_least_recent(records) }
+  }
+
   // No record that is written spans longer than the user's active timeout.
   claim before report.record_line(record) {
     meter.lasts_at_most(record.flow, options.active_timeout)
@@ -84,6 +89,10 @@ fn meter_input(edit input: io.Reader, options: Options) -> Totals {
       if io.holds(input.name, file) {
         has_read(file, input.position(), flow_meter.packets, totals.rejected_headers)
       }
+    }
+
+    invariant if flow_meter.flows.has_oldest_first() {
+      every Meter.count(counted, _) returned records { counted.evicted_least_recent(records) }
     }
 
     invariant totals.counts(flow_meter.packets) and totals.records == flow_meter.records

@@ -17,19 +17,46 @@ pub data Timeouts { idle: Timeout, active: Timeout }
 pub type Meter {
   pub readonly timeouts: Timeouts,
   pub readonly flows: FlowTable,
+  packet_count: Int = 0,
   pub readonly packets: ProofOnly<List<Header>> = proof_only([]),
   pub readonly records: ProofOnly<List<Record>> = proof_only([]),
 }
   claim every flow in @flows.flows() { lasts_at_most(flow, @timeouts.active) }
+  claim @packet_count == @packets.size
+  claim every flow in @flows.flows() { is_last_of(flow.key, @packets, flow.seen) }
   claim keeps_accounts(@records, @flows, @packets)
-  claim every measure: Measure {
-    total(@records, measure) + @flows.total(measure) == total_sent(@packets, measure)
+  claim keeps_totals(@records, @flows, @packets)
+
+// True if `packets[at]` is the last one that has this key.
+spec fn is_last_of(key: FlowKey, packets: [Header], at: Int) -> Bool {
+  0 <= at < packets.size
+    and packets[at].key == key
+    and every later in at + 1..packets.size { packets[later].key != key }
+}
+
+// True if each flow in the table has had a packet since the last one of any flow that `records`
+// evicts.
+pub spec fn Meter.evicted_least_recent(self, records: [Record]) -> Bool {
+  every record in records {
+    if record.reason == :evicted {
+      is_last_of(record.flow.key, @packets, record.flow.seen) and every flow in @flows.flows() {
+        is_last_of(flow.key, @packets, flow.seen) and flow.seen > record.flow.seen
+      }
+    }
   }
+}
 
 // True if each packet is in exactly one record or open flow, of its own key.
 spec fn keeps_accounts(records: [Record], flows: FlowTable, packets: [Header]) -> Bool {
   every key: FlowKey {
     accounts_for(flows_of(records, key) + flows.flows_of(key), packets_of(packets, key))
+  }
+}
+
+// True if the records and the open flows together add up to the packets.
+spec fn keeps_totals(records: [Record], flows: FlowTable, packets: [Header]) -> Bool {
+  every measure: Measure {
+    total(records, measure) + flows.total(measure) == total_sent(packets, measure)
   }
 }
 
@@ -108,6 +135,12 @@ pub fn Meter.count(edit self, packet: Header) -> List<Record> {
   claim every record in result { lasts_at_most(record.flow, @timeouts.active) }
   claim every record in result { has_cause(record, packet, @timeouts, @flows) }
 
+  // These are about a table whose order is right, as it is throughout any run that reaches the end
+  // of `flush`.
+  claim if @flows.has_oldest_first() {
+    (old @flows).has_oldest_first() and @evicted_least_recent(result)
+  }
+
   // The packet is now in a flow whose span includes it.
   claim any flow in @flows.flows() {
     flow.key == packet.key and flow.first <= packet.time <= flow.last
@@ -117,16 +150,18 @@ pub fn Meter.count(edit self, packet: Header) -> List<Record> {
   if @flows.get(packet.key) is some(open) {
     if @timeouts.reason_to_split(open, packet.time) is some(reason) {
       records.push(Record { flow: open, reason })
-      @flows.update(open, Flow.of(packet))
+      @flows.update(open, Flow.of(packet, @packet_count))
     } else {
-      @flows.update(open, open.plus(packet))
+      @flows.update(open, open.plus(packet, @packet_count))
     }
   } else {
     if @flows.size() == @flows.capacity { records.push(end_oldest(edit @flows, :evicted)) }
-    @flows.add(Flow.of(packet))
+    @flows.add(Flow.of(packet, @packet_count))
   }
 
+  @packet_count += 1
   proof counting_keeps_accounts(@records, records, old @flows, @flows, @packets, packet)
+  proof counting_keeps_totals(@records, records, old @flows, @flows, @packets, packet)
   @packets = proof_only(@packets + [packet])
   @records = proof_only(@records + records)
   records
@@ -151,6 +186,7 @@ fn end_idle_flows(edit flows: FlowTable, timeouts: Timeouts, now: Time) -> List<
 
   claim flows.capacity == old flows.capacity and moves_to(result, flows, old flows)
   claim every flow in flows.flows() { (old flows).flows().has(flow) }
+  claim if flows.has_oldest_first() { (old flows).has_oldest_first() }
   claim every record in result {
     record.reason == :idle
       and now - record.flow.last > timeouts.idle
@@ -173,6 +209,7 @@ pub fn Meter.flush(edit self) -> List<Record> {
   claim every record in result { lasts_at_most(record.flow, @timeouts.active) }
   claim @flows.flows().size == 0 and @timeouts == old @timeouts
   claim @packets == old @packets and @records == old @records + result
+  claim (old @flows).has_oldest_first()
   claim covers(@records, @packets) and adds_up(@records, @packets)
 
   var records = List<Record>()
@@ -182,6 +219,7 @@ pub fn Meter.flush(edit self) -> List<Record> {
     }
 
     invariant moves_to(records, @flows, old @flows)
+    invariant if @flows.has_oldest_first() { (old @flows).has_oldest_first() }
 
     records.push(end_oldest(edit @flows, :end))
   }
@@ -195,7 +233,8 @@ fn end_oldest(edit flows: FlowTable, reason: Reason) -> Record {
 
   claim result.reason == reason and result.flow == old flows.oldest
   claim flows.is_without(old flows, result.flow)
-  claim never panics
+  claim if flows.has_oldest_first() { (old flows).has_oldest_first() }
+  claim never panics except [flow_table.out_of_order]
 
   Record { flow: flows.remove_oldest() else panic("the table is empty"), reason }
 }

@@ -83,3 +83,20 @@ proof fn counting_keeps_accounts(
     cases other == key
   }
 }
+
+proof fn counting_keeps_totals(
+  ended: [Record],
+  records: [Record],
+  before: FlowTable,
+  after: FlowTable,
+  packets: [Header],
+  packet: Header,
+) {
+  require keeps_totals(ended, before, packets)
+  require every measure: Measure {
+    after.total(measure) + total(records, measure)
+      == before.total(measure) + measure.of(packet.key, 1, packet.length)
+  }
+
+  claim keeps_totals(ended + records, after, packets + [packet])
+}

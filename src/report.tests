@@ -3,7 +3,8 @@ import ./header { FlowKey }
 import ./samples { sample_packet }
 
 test "a record is one line of CSV" {
-  flow = Flow.of(sample_packet(4000, 1s, 60)).plus(sample_packet(4000, 61s + 7us, 1500))
+  flow = Flow.of(sample_packet(4000, 1s, 60), seen: 0)
+    .plus(sample_packet(4000, 61s + 7us, 1500), seen: 1)
   expect record_line(Record { flow, reason: :evicted })
     == "1970-01-01T00:00:01.000000Z,1970-01-01T00:01:01.000007Z,"
       + "10.0.0.1,4000,10.0.0.2,53,17,2,1560,evicted\n"
@@ -18,7 +19,7 @@ test "IPv6 addresses are written in their usual form, and never as IPv4" {
 
 test "a printed address gives back the bytes that the header had" (packet: Header) {
   bytes = packet.encode()
-  line = record_line(Record { flow: Flow.of(header.decode(bytes)), reason: :end })
+  line = record_line(Record { flow: Flow.of(header.decode(bytes), seen: 0), reason: :end })
   fields = line.split(',').list()
   padding = if bytes[44] == 4 { 12 } else { 0 }
   expect addr.parse(fields[2])?.bytes() == bytes[8 + padding..24]
@@ -29,8 +30,8 @@ test "the totals count the file and the records separately" {
   var totals = Totals { rejected_headers: 4 }
   packet = sample_packet(1, 0s, 60)
   totals.add_packet(packet)
-  totals.add_record(Record { flow: Flow.of(packet).plus(packet), reason: :end })
-  totals.add_record(Record { flow: Flow.of(packet), reason: :end })
+  totals.add_record(Record { flow: Flow.of(packet, seen: 0).plus(packet, seen: 1), reason: :end })
+  totals.add_record(Record { flow: Flow.of(packet, seen: 0), reason: :end })
   expect totals.summary() == """
     file:    packets=1 bytes=60 rejected=4
     records: packets=3 bytes=180 count=2
