@@ -64,7 +64,8 @@ For every input and every choice of options:
 - Each packet is in exactly one record. A record's `first` and `last` are the times of its earliest and latest packets.
 - No record spans longer than the active timeout, even if packets are out of order.
 - The meter uses the table size and the timeouts of the command line, and the table never holds more flows than `--table-size`.
-- Before the file ends, a flow is ended only if the reason in its record is true. For `evicted`, that covers only the table being full.
+- Before the file ends, a flow is ended only if the reason in its record is true. For `evicted`, the table was full and the packet's key wasn't in it.
+- A packet never joins a flow that it's more than the idle timeout away from.
 - A run that fails to read or write doesn't flush the table or print totals, and exits with 2. A finished run exits with 1 if a header was rejected, and otherwise with 0.
 - Decoding yields every field of a valid header, and rejects any other header whole.
 - A record's line has ten columns, which parse back to its times, key, counts and reason. The addresses parse back to the bytes that the header had.
@@ -73,10 +74,11 @@ For every input and every choice of options:
 ## What's checked as it runs
 
 - The flow that is evicted is the least recently seen. std's `lru` keeps that order but claims nothing about it, so the table checks each flow that it updates or removes, and panics if one was passed over. It's proved that a run which finishes has evicted the right flow every time.
+- A flow is written as soon as a packet shows it to be idle. If time has gone backward, it may wait, but only behind a less recently seen flow that isn't idle. This rests on the same check, and is proved of a run that finishes.
 
 ## What's only tested
 
-- An idle flow is written as soon as a packet shows it to be idle. The whole command is compared with simple models, on packets in order of time and out of it.
+- The whole command is compared with simple models, on packets in order of time and out of it.
 - The options' names and defaults, and the text on standard error.
 
 Counters are checked for overflow at run time, which would take 2^63 packets.

@@ -48,6 +48,8 @@ pub spec fn FlowTable.has(self, key: FlowKey) -> Bool {
 
 // The flow that has this key, as a list of one or none.
 pub spec fn FlowTable.flows_of(self, key: FlowKey) -> [Flow] {
+  claim result.size <= 1 and every flow in result { flow.key == key and @flows().has(flow) }
+
   if @oldest is some(flow) and flow.key == key { return [flow] }
   if lru.value_of(@newer, key) is some(flow) { [flow] } else { [] }
 }

@@ -65,10 +65,8 @@ fn meter_input(edit input: io.Reader, options: Options) -> Totals {
     counted.flows.flows().size <= options.table_size
   }
 
-  // In a run that finishes, each evicted flow was the least recently seen.
-  claim if succeeds {
-    every Meter.count(counted, _) returned records { counted.evicted_least_recent(records) }
-  }
+  // In a run that finishes, each evicted flow was the least recently seen, and no idle one stayed.
+  claim if succeeds { has_ended_the_right_flows() }
 
   // No record that is written spans longer than the user's active timeout.
   claim before report.record_line(record) {
@@ -91,9 +89,7 @@ fn meter_input(edit input: io.Reader, options: Options) -> Totals {
       }
     }
 
-    invariant if flow_meter.flows.has_oldest_first() {
-      every Meter.count(counted, _) returned records { counted.evicted_least_recent(records) }
-    }
+    invariant if flow_meter.flows.has_oldest_first() { has_ended_the_right_flows() }
 
     invariant totals.counts(flow_meter.packets) and totals.records == flow_meter.records
     invariant io.printed() == report.csv(totals.records)
@@ -115,6 +111,12 @@ fn meter_input(edit input: io.Reader, options: Options) -> Totals {
   write_records(flow_meter.flush(), edit totals)
   flush_output()
   totals
+}
+
+spec fn has_ended_the_right_flows() -> Bool {
+  every Meter.count(counted, packet) returned records {
+    counted.evicted_least_recent(records) and counted.holds_no_idle_flow(packet)
+  }
 }
 
 // True if `position` is between two headers of the file, and those before it were these packets and

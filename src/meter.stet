@@ -24,6 +24,10 @@ pub type Meter {
   claim every flow in @flows.flows() { lasts_at_most(flow, @timeouts.active) }
   claim @packet_count == @packets.size
   claim every flow in @flows.flows() { is_last_of(flow.key, @packets, flow.seen) }
+  claim if is_in_order_of_time(@packets) {
+    every flow in @flows.flows() { @packets.get(flow.seen)?.time == flow.last }
+  }
+
   claim keeps_accounts(@records, @flows, @packets)
   claim keeps_totals(@records, @flows, @packets)
 
@@ -43,6 +47,35 @@ pub spec fn Meter.evicted_least_recent(self, records: [Record]) -> Bool {
         is_last_of(flow.key, @packets, flow.seen) and flow.seen > record.flow.seen
       }
     }
+  }
+}
+
+pub spec fn is_in_order_of_time(packets: [Header]) -> Bool {
+  every later in 0..packets.size {
+    every earlier in 0..later { packets[earlier].time <= packets[later].time }
+  }
+}
+
+spec fn is_idle(flow: Flow, now: Time, timeouts: Timeouts) -> Bool {
+  now.micros() - flow.last.micros() > timeouts.idle.micros()
+}
+
+// A packet's own flow also counts as idle if it starts too long after the packet.
+spec fn is_idle_for(flow: Flow, packet: Header, timeouts: Timeouts) -> Bool {
+  is_idle(flow, packet.time, timeouts)
+    or (flow.key == packet.key
+      and flow.first.micros() - packet.time.micros() > timeouts.idle.micros())
+}
+
+// True if the table has a less recently seen flow that isn't idle.
+spec fn waits(flow: Flow, flows: FlowTable, now: Time, timeouts: Timeouts) -> Bool {
+  any other in flows.flows() { other.seen < flow.seen and not is_idle(other, now, timeouts) }
+}
+
+// True if no flow in the table is idle at the time of `packet`, unless time has gone backward.
+pub spec fn Meter.holds_no_idle_flow(self, packet: Header) -> Bool {
+  if is_in_order_of_time(@packets) {
+    every flow in @flows.flows() { not is_idle(flow, packet.time, @timeouts) }
   }
 }
 
@@ -135,10 +168,38 @@ pub fn Meter.count(edit self, packet: Header) -> List<Record> {
   claim every record in result { lasts_at_most(record.flow, @timeouts.active) }
   claim every record in result { has_cause(record, packet, @timeouts, @flows) }
 
+  // A packet never joins a flow that it's more than the idle timeout away from. A flow that ends
+  // while it's idle ends for that reason, whatever others there are.
+  claim every flow in (old @flows).flows_of(packet.key) {
+    if is_idle_for(flow, packet, @timeouts) { flows_of(result, packet.key) == [flow] }
+  }
+
+  claim every record in result {
+    if is_idle_for(record.flow, packet, @timeouts) { record.reason == :idle }
+  }
+
+  // A flow is evicted only for a new key, when the table is full and nothing else has left it.
+  claim if result.any(record => record.reason == :evicted) {
+    result.size == 1
+      and (old @flows).flows().size == @flows.capacity
+      and not (old @flows).has(packet.key)
+  }
+
   // These are about a table whose order is right, as it is throughout any run that reaches the end
   // of `flush`.
   claim if @flows.has_oldest_first() {
-    (old @flows).has_oldest_first() and @evicted_least_recent(result)
+    (old @flows).has_oldest_first()
+      and @evicted_least_recent(result)
+      and @holds_no_idle_flow(packet)
+  }
+
+  // Even with late packets, an idle flow is written now unless a less recently seen one isn't idle.
+  claim every key: FlowKey {
+    every flow in (old @flows).flows_of(key) {
+      if @flows.has_oldest_first() and is_idle(flow, packet.time, @timeouts) {
+        flows_of(result, key) == [flow] or waits(flow, old @flows, packet.time, @timeouts)
+      }
+    }
   }
 
   // The packet is now in a flow whose span includes it.
@@ -147,6 +208,8 @@ pub fn Meter.count(edit self, packet: Header) -> List<Record> {
   }
 
   var records = end_idle_flows(edit @flows, @timeouts, packet.time)
+  proof idle_flows_are_gone(@flows, @packets, packet, @timeouts)
+  proof idle_flows_wait(records, @flows, old @flows, @packets, packet.time, @timeouts)
   if @flows.get(packet.key) is some(open) {
     if @timeouts.reason_to_split(open, packet.time) is some(reason) {
       records.push(Record { flow: open, reason })
@@ -187,6 +250,8 @@ fn end_idle_flows(edit flows: FlowTable, timeouts: Timeouts, now: Time) -> List<
   claim flows.capacity == old flows.capacity and moves_to(result, flows, old flows)
   claim every flow in flows.flows() { (old flows).flows().has(flow) }
   claim if flows.has_oldest_first() { (old flows).has_oldest_first() }
+  claim if flows.oldest is some(oldest) { not is_idle(oldest, now, timeouts) }
+  claim flows.flows().size + result.size == (old flows).flows().size
   claim every record in result {
     record.reason == :idle
       and now - record.flow.last > timeouts.idle

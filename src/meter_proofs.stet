@@ -1,4 +1,4 @@
-// Why a Meter has each packet in exactly one record or open flow.
+// Lemmas for the claims of `Meter.count`.
 part of meter
 
 import ./flow { sums_up }
@@ -99,4 +99,52 @@ proof fn counting_keeps_totals(
   }
 
   claim keeps_totals(ended + records, after, packets + [packet])
+}
+
+// While time goes forward, the least recently seen flow has been quiet the longest. So if it isn't
+// idle, none is.
+proof fn idle_flows_are_gone(
+  flows: FlowTable,
+  packets: [Header],
+  packet: Header,
+  timeouts: Timeouts,
+) {
+  require if flows.oldest is some(oldest) { not is_idle(oldest, packet.time, timeouts) }
+  require if is_in_order_of_time(packets) {
+    every flow in flows.flows() { packets.get(flow.seen)?.time == flow.last }
+  }
+
+  claim if is_in_order_of_time(packets + [packet]) {
+    is_in_order_of_time(packets)
+      and (every flow in flows.flows() { flow.last <= packet.time })
+      and if flows.has_oldest_first() {
+        every flow in flows.flows() { not is_idle(flow, packet.time, timeouts) }
+      }
+  }
+}
+
+// Whatever the times are, an idle flow that is left waits behind the oldest, which isn't idle.
+proof fn idle_flows_wait(
+  records: [Record],
+  flows: FlowTable,
+  before: FlowTable,
+  packets: [Header],
+  now: Time,
+  timeouts: Timeouts,
+) {
+  require moves_to(records, flows, before)
+  require every flow in flows.flows() {
+    before.flows().has(flow) and is_last_of(flow.key, packets, flow.seen)
+  }
+
+  require if flows.oldest is some(oldest) { not is_idle(oldest, now, timeouts) }
+
+  claim every key: FlowKey {
+    every flow in before.flows_of(key) {
+      if flows.has_oldest_first() and is_idle(flow, now, timeouts) {
+        (flows_of(records, key) == [flow] and flows.flows_of(key) == [])
+          or waits(flow, before, now, timeouts)
+      }
+    }
+  }
 }
