@@ -64,7 +64,7 @@ For every input and every choice of options:
 - Each packet is in exactly one record. A record's `first` and `last` are the times of its earliest and latest packets.
 - No record spans longer than the active timeout, even if packets are out of order.
 - The meter uses the table size and the timeouts of the command line, and the table never holds more flows than `--table-size`.
-- Before the file ends, a flow is ended only if the reason in its record is true. For `evicted`, the table was full and the packet's key wasn't in it.
+- A flow is ended only if the reason in its record is true. For `evicted`, the table was full and the packet's key wasn't in it.
 - A packet never joins a flow that it's more than the idle timeout away from.
 - A run that fails to read or write doesn't flush the table or print totals, and exits with 2. A finished run exits with 1 if a header was rejected, and otherwise with 0.
 - Decoding yields every field of a valid header, and rejects any other header whole.

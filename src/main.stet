@@ -58,7 +58,7 @@ fn meter_input(edit input: io.Reader, options: Options) -> Totals {
   }
 
   // The records add up to the file.
-  claim if succeeds { result.in_records == result.in_file }
+  claim if succeeds { result.in_records == result.in_file } by { result.agree() }
 
   // The table never holds more flows than the user allowed.
   claim every Meter.count(counted, _) returned _ {
@@ -73,12 +73,19 @@ fn meter_input(edit input: io.Reader, options: Options) -> Totals {
     meter.lasts_at_most(record.flow, options.active_timeout)
   }
 
+  claim if succeeds {
+    every record in result.records { meter.lasts_at_most(record.flow, options.active_timeout) }
+  }
+
+  // The table is flushed only at the end of the input.
+  claim before Meter.flush(_) { last io.Reader.fill(_, header.size) returned 0 }
+
   // It stops at a failure to read or write, and doesn't flush the table.
   claim before Meter.flush(_) { io.Reader.fill never failed and flush_output never failed }
   claim if succeeds { io.Reader.fill never failed and flush_output never failed }
 
   timeouts = Timeouts { idle: options.idle_timeout, active: options.active_timeout }
-  var flow_meter = Meter.new(options.table_size, timeouts), totals = Totals {}
+  var flow_meter = Meter.new(options.table_size, timeouts), totals = Totals.new()
   Stdout.write(report.column_names)
   while input.fill(header.size) > 0 {
     invariant follows(flow_meter, options)
@@ -90,12 +97,8 @@ fn meter_input(edit input: io.Reader, options: Options) -> Totals {
     }
 
     invariant if flow_meter.flows.has_oldest_first() { has_ended_the_right_flows() }
-
-    invariant totals.counts(flow_meter.packets) and totals.records == flow_meter.records
+    invariant totals.packets == flow_meter.packets and totals.records == flow_meter.records
     invariant io.printed() == report.csv(totals.records)
-    invariant totals.in_file.bytes == totals.in_records.bytes + flow_meter.flows.total(:bytes(none))
-    invariant totals.in_file.packets
-      == totals.in_records.packets + flow_meter.flows.total(:packets(none))
 
     if read_header(edit input) is some(packet) {
       totals.add_packet(packet)
@@ -130,11 +133,7 @@ spec fn has_read(file: [u8], position: Int, packets: [header.Header], rejected: 
 // This calls `Stdout.write` itself, since a claim can't see what's printed through a callback.
 fn write_records(records: [Record], edit totals: Totals) {
   claim io.printed() == records.flat_map(record => report.line_of(record))
-  claim totals.records == old totals.records + records
-  claim totals.in_file == old totals.in_file
-  claim totals.in_records.bytes == old totals.in_records.bytes + meter.total(records, :bytes(none))
-  claim totals.in_records.packets
-    == old totals.in_records.packets + meter.total(records, :packets(none))
+  claim totals.records == old totals.records + records and totals.packets == old totals.packets
 
   for record in records {
     Stdout.write(report.record_line(record))

@@ -22,6 +22,7 @@ pub type Meter {
   pub readonly records: ProofOnly<List<Record>> = proof_only([]),
 }
   claim every flow in @flows.flows() { lasts_at_most(flow, @timeouts.active) }
+  claim every record in @records { lasts_at_most(record.flow, @timeouts.active) }
   claim @packet_count == @packets.size
   claim every flow in @flows.flows() { is_last_of(flow.key, @packets, flow.seen) }
   claim if is_in_order_of_time(@packets) {
@@ -81,6 +82,7 @@ pub spec fn Meter.holds_no_idle_flow(self, packet: Header) -> Bool {
 
 // True if each packet is in exactly one record or open flow, of its own key.
 spec fn keeps_accounts(records: [Record], flows: FlowTable, packets: [Header]) -> Bool {
+  opaque
   every key: FlowKey {
     accounts_for(flows_of(records, key) + flows.flows_of(key), packets_of(packets, key))
   }
@@ -88,6 +90,7 @@ spec fn keeps_accounts(records: [Record], flows: FlowTable, packets: [Header]) -
 
 // True if the records and the open flows together add up to the packets.
 spec fn keeps_totals(records: [Record], flows: FlowTable, packets: [Header]) -> Bool {
+  opaque
   every measure: Measure {
     total(records, measure) + flows.total(measure) == total_sent(packets, measure)
   }
@@ -104,6 +107,7 @@ pub spec fn packets_of(packets: [Header], key: FlowKey) -> [Header] {
 // True if each packet is in exactly one record, of its own key. A key's first record sums up its
 // first few packets, its second record the next few, and so on.
 pub spec fn covers(records: [Record], packets: [Header]) -> Bool {
+  opaque
   every key: FlowKey {
     accounts_for(flows_of(records, key), packets_of(packets, key))
   }
@@ -144,6 +148,7 @@ pub spec fn total_sent(packets: [Header], measure: Measure) -> Int {
 
 // True if the records have the packets' bytes and number, for each key and for all keys together.
 pub spec fn adds_up(records: [Record], packets: [Header]) -> Bool {
+  opaque
   every measure: Measure { total(records, measure) == total_sent(packets, measure) }
 }
 
@@ -272,6 +277,7 @@ fn end_idle_flows(edit flows: FlowTable, timeouts: Timeouts, now: Time) -> List<
 pub fn Meter.flush(edit self) -> List<Record> {
   claim every measure: Measure { total(result, measure) == (old @flows).total(measure) }
   claim every record in result { lasts_at_most(record.flow, @timeouts.active) }
+  claim every record in result { record.reason == :end }
   claim @flows.flows().size == 0 and @timeouts == old @timeouts
   claim @packets == old @packets and @records == old @records + result
   claim (old @flows).has_oldest_first()

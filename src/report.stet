@@ -16,7 +16,10 @@ pub spec fn csv(records: [Record]) -> [u8] {
 }
 
 // A record's line of CSV, in the terms of std's specifications.
-pub spec fn line_of(record: Record) -> [u8] { fields_of(record).join(",") + "\n" }
+pub spec fn line_of(record: Record) -> [u8] {
+  opaque
+  fields_of(record).join(",") + "\n"
+}
 
 spec fn fields_of(record: Record) -> [[u8]] {
   flow = record.flow
@@ -127,31 +130,54 @@ spec fn reads_as_address(field: [u8], bytes: [u8]) -> Bool {
 pub data Traffic { packets: Int = 0, bytes: i128 = 0 }
 
 // `in_file` is added up from the headers and `in_records` from the records, so that a user can see
-// that they agree. `records` is all that `add_record` has been given.
-pub data Totals {
-  in_file: Traffic = Traffic {},
-  in_records: Traffic = Traffic {},
+// that they agree. `packets` and `records` are all that has been added to them.
+pub type Totals {
+  pub readonly in_file: Traffic = Traffic {},
+  pub readonly in_records: Traffic = Traffic {},
   records_by_reason: Map<Reason, Int> = Map(),
-  rejected_headers: Int = 0,
-  records: ProofOnly<List<Record>> = proof_only([]),
+  pub rejected_headers: Int = 0,
+  pub readonly packets: ProofOnly<List<Header>> = proof_only([]),
+  pub readonly records: ProofOnly<List<Record>> = proof_only([]),
 }
+  claim @in_file.packets == @packets.size
+  claim @in_file.bytes == @packets.sum(packet => packet.length)
+  claim @in_records.packets == meter.total(@records, :packets(none))
+  claim @in_records.bytes == meter.total(@records, :bytes(none))
 
 // True if the totals for the file are those of its contents.
 pub spec fn Totals.describes(self, file: [u8]) -> Bool {
   packets = header.packets_in(file)
-  @counts(packets) and @rejected_headers == file.size.ceil_div(header.size) - packets.size
+  @in_file.packets == packets.size
+    and @in_file.bytes == packets.sum(packet => packet.length)
+    and @rejected_headers == file.size.ceil_div(header.size) - packets.size
 }
 
-pub spec fn Totals.counts(self, packets: [Header]) -> Bool {
-  @in_file.packets == packets.size and @in_file.bytes == packets.sum(packet => packet.length)
+pub proof fn Totals.agree(self) {
+  require meter.adds_up(@records, @packets)
+
+  claim @in_records == @in_file
+
+  prove meter.total_sent(@packets, :packets(none)) == @packets.size
+  prove meter.total_sent(@packets, :bytes(none)) == @packets.sum(packet => packet.length)
+}
+
+pub fn Totals.new() -> Totals {
+  claim result.packets == [] and result.records == [] and result.rejected_headers == 0
+
+  Totals {}
 }
 
 pub fn Totals.add_packet(edit self, packet: Header) {
+  claim @packets == old @packets + [packet] and @records == old @records
+
   @in_file.packets += 1
   @in_file.bytes += packet.length
+  @packets = proof_only(@packets + [packet])
 }
 
 pub fn Totals.add_record(edit self, record: Record) {
+  claim @records == old @records + [record] and @packets == old @packets
+
   @in_records.packets += record.flow.packets
   @in_records.bytes += record.flow.bytes
   @records_by_reason.increment(record.reason)
