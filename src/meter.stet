@@ -1,5 +1,5 @@
 // Groups packets into flows, and decides when each flow ends and becomes a record.
-part meter_proofs
+part meter_terms, meter_proofs
 
 import ./flow { Flow, Measure, accounts_for }
 import ./flow_table { Capacity, FlowTable }
@@ -21,136 +21,20 @@ pub type Meter {
   pub readonly packets: ProofOnly<List<Header>> = proof_only([]),
   pub readonly records: ProofOnly<List<Record>> = proof_only([]),
 }
+  // Nothing spans longer than the active timeout.
   claim every flow in @flows.flows() { lasts_at_most(flow, @timeouts.active) }
   claim every record in @records { lasts_at_most(record.flow, @timeouts.active) }
+
+  // A flow's `seen` is the position of its key's last packet.
   claim @packet_count == @packets.size
   claim every flow in @flows.flows() { is_last_of(flow.key, @packets, flow.seen) }
   claim if is_in_order_of_time(@packets) {
     every flow in @flows.flows() { @packets.get(flow.seen)?.time == flow.last }
   }
 
+  // Each packet is in exactly one record or open flow.
   claim keeps_accounts(@records, @flows, @packets)
   claim keeps_totals(@records, @flows, @packets)
-
-// True if `packets[at]` is the last one that has this key.
-spec fn is_last_of(key: FlowKey, packets: [Header], at: Int) -> Bool {
-  0 <= at < packets.size
-    and packets[at].key == key
-    and every later in at + 1..packets.size { packets[later].key != key }
-}
-
-// True if each flow in the table has had a packet since the last one of any flow that `records`
-// evicts.
-pub spec fn Meter.evicted_least_recent(self, records: [Record]) -> Bool {
-  every record in records {
-    if record.reason == :evicted {
-      is_last_of(record.flow.key, @packets, record.flow.seen) and every flow in @flows.flows() {
-        is_last_of(flow.key, @packets, flow.seen) and flow.seen > record.flow.seen
-      }
-    }
-  }
-}
-
-pub spec fn is_in_order_of_time(packets: [Header]) -> Bool {
-  every later in 0..packets.size {
-    every earlier in 0..later { packets[earlier].time <= packets[later].time }
-  }
-}
-
-spec fn is_idle(flow: Flow, now: Time, timeouts: Timeouts) -> Bool {
-  now.micros() - flow.last.micros() > timeouts.idle.micros()
-}
-
-// A packet's own flow also counts as idle if it starts too long after the packet.
-spec fn is_idle_for(flow: Flow, packet: Header, timeouts: Timeouts) -> Bool {
-  is_idle(flow, packet.time, timeouts)
-    or (flow.key == packet.key
-      and flow.first.micros() - packet.time.micros() > timeouts.idle.micros())
-}
-
-// True if the table has a less recently seen flow that isn't idle.
-spec fn waits(flow: Flow, flows: FlowTable, now: Time, timeouts: Timeouts) -> Bool {
-  any other in flows.flows() { other.seen < flow.seen and not is_idle(other, now, timeouts) }
-}
-
-// True if no flow in the table is idle at the time of `packet`, unless time has gone backward.
-pub spec fn Meter.holds_no_idle_flow(self, packet: Header) -> Bool {
-  if is_in_order_of_time(@packets) {
-    every flow in @flows.flows() { not is_idle(flow, packet.time, @timeouts) }
-  }
-}
-
-// True if each packet is in exactly one record or open flow, of its own key.
-spec fn keeps_accounts(records: [Record], flows: FlowTable, packets: [Header]) -> Bool {
-  opaque
-  every key: FlowKey {
-    accounts_for(flows_of(records, key) + flows.flows_of(key), packets_of(packets, key))
-  }
-}
-
-// True if the records and the open flows together add up to the packets.
-spec fn keeps_totals(records: [Record], flows: FlowTable, packets: [Header]) -> Bool {
-  opaque
-  every measure: Measure {
-    total(records, measure) + flows.total(measure) == total_sent(packets, measure)
-  }
-}
-
-pub spec fn flows_of(records: [Record], key: FlowKey) -> [Flow] {
-  records.filter(record => record.flow.key == key).map(record => record.flow)
-}
-
-pub spec fn packets_of(packets: [Header], key: FlowKey) -> [Header] {
-  packets.filter(packet => packet.key == key)
-}
-
-// True if each packet is in exactly one record, of its own key. A key's first record sums up its
-// first few packets, its second record the next few, and so on.
-pub spec fn covers(records: [Record], packets: [Header]) -> Bool {
-  opaque
-  every key: FlowKey {
-    accounts_for(flows_of(records, key), packets_of(packets, key))
-  }
-}
-
-// True if each flow of `before` is now either in `records` or still in `flows`.
-spec fn moves_to(records: [Record], flows: FlowTable, before: FlowTable) -> Bool {
-  every key: FlowKey {
-    flows_of(records, key) + flows.flows_of(key) == before.flows_of(key)
-  }
-}
-
-pub spec fn lasts_at_most(flow: Flow, limit: Duration) -> Bool {
-  flow.last.micros() - flow.first.micros() <= limit.micros()
-}
-
-// True if the arrival of `packet` is cause to end a flow for the reason in its record. `flows` is
-// the table afterward.
-spec fn has_cause(record: Record, packet: Header, timeouts: Timeouts, flows: FlowTable) -> Bool {
-  (first, last, now) = (record.flow.first.micros(), record.flow.last.micros(), packet.time.micros())
-  (idle, active) = (timeouts.idle.micros(), timeouts.active.micros())
-  is_own_flow = record.flow.key == packet.key
-  match record.reason {
-    :idle => now - last > idle or (is_own_flow and first - now > idle)
-    :active => is_own_flow and (now - first > active or last - now > active)
-    :evicted => not is_own_flow and flows.flows().size == flows.capacity
-    :end => false
-  }
-}
-
-pub spec fn total(records: [Record], measure: Measure) -> Int {
-  records.sum(record => measure.of_flow(record.flow))
-}
-
-pub spec fn total_sent(packets: [Header], measure: Measure) -> Int {
-  packets.sum(packet => measure.of(packet.key, 1, packet.length))
-}
-
-// True if the records have the packets' bytes and number, for each key and for all keys together.
-pub spec fn adds_up(records: [Record], packets: [Header]) -> Bool {
-  opaque
-  every measure: Measure { total(records, measure) == total_sent(packets, measure) }
-}
 
 pub fn Meter.new(table_size: Capacity, timeouts: Timeouts) -> Meter {
   claim result.flows.capacity == table_size and result.flows.flows().size == 0
@@ -280,8 +164,10 @@ pub fn Meter.flush(edit self) -> List<Record> {
   claim every record in result { record.reason == :end }
   claim @flows.flows().size == 0 and @timeouts == old @timeouts
   claim @packets == old @packets and @records == old @records + result
-  claim (old @flows).has_oldest_first()
   claim covers(@records, @packets) and adds_up(@records, @packets)
+
+  // If the table's order had ever been wrong, emptying it would panic.
+  claim (old @flows).has_oldest_first()
 
   var records = List<Record>()
   while @flows.size() > 0 {
