@@ -34,13 +34,6 @@ proof fn accounts_for_one_more(
   if after.size == before.size {
     start = packets.size - before[0].packets
     prove (packets + [packet])[start..] == packets[start..] + [packet]
-    prove (packets + [packet])[..start] == packets[..start]
-    prove (ended + after)[..ended.size] == ended
-    prove (ended + before)[..ended.size] == ended
-  } else {
-    prove (ended + after)[..ended.size + before.size] == ended + before
-    prove (packets + [packet])[..packets.size] == packets
-    prove (packets + [packet])[packets.size..] == [packet]
   }
 }
 
@@ -78,9 +71,6 @@ proof fn counting_keeps_accounts(
     )
   } by {
     prove flows_of(ended + records, other) == flows_of(ended, other) + flows_of(records, other)
-    prove flows_of(ended + records, other) + after.flows_of(other)
-      == flows_of(ended, other) + (flows_of(records, other) + after.flows_of(other))
-    cases other == key
   }
 }
 

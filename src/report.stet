@@ -156,9 +156,6 @@ pub proof fn Totals.agree(self) {
   require meter.adds_up(@records, @packets)
 
   claim @in_records == @in_file
-
-  prove meter.total_sent(@packets, :packets(none)) == @packets.size
-  prove meter.total_sent(@packets, :bytes(none)) == @packets.sum(packet => packet.length)
 }
 
 pub fn Totals.new() -> Totals {

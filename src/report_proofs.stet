@@ -9,15 +9,9 @@ proof fn time_reads_back(moment: Time) {
   time.timestamp_round_trip(moment.micros() / 1_000_000, zero_padded(nanos, 9)[..6], 0)
 }
 
-proof fn time_has_no_comma(moment: Time) {
-  claim not time_field(moment).has(',')
-
-  prove Timestamp.of(moment).format_fixed(6) == time_field(moment)
-}
+proof fn time_has_no_comma(moment: Time) { claim not time_field(moment).has(',') }
 
 proof fn address_has_no_comma(address: Addr) { claim not addr.text_of(address).has(',') }
-
-proof fn number_has_no_comma(number: Int) { claim not signed_decimal(number).has(',') }
 
 proof fn ten_fields_join(fields: [[u8]]) {
   require fields.size == 10
@@ -42,17 +36,6 @@ proof fn ten_fields_join(fields: [[u8]]) {
       + fields[8]
       + ","
       + fields[9]
-
-  prove every at in 1..10 {
-    fields[..at + 1].join(",") == fields[..at].join(",") + "," + fields[at]
-  }
-
-  prove fields[..1].join(",") == fields[0]
-  prove fields[..4].join(",") == fields[0] + "," + fields[1] + "," + fields[2] + "," + fields[3]
-  prove fields[..7].join(",")
-    == fields[..4].join(",") + "," + fields[4] + "," + fields[5] + "," + fields[6]
-  prove fields[..10].join(",")
-    == fields[..7].join(",") + "," + fields[7] + "," + fields[8] + "," + fields[9]
 }
 
 proof fn joined_fields_split(fields: [[u8]]) {
@@ -61,12 +44,7 @@ proof fn joined_fields_split(fields: [[u8]]) {
   claim fields.join(",").parts(',') == fields
 
   (before, last) = (fields[..fields.size - 1], fields[fields.size - 1])
-  parts_one(last, ',')
-  if before.size > 0 {
-    joined_fields_split(before)
-    prove fields.join(",") == before.join(",") + [','] + last
-    parts_join(before.join(","), ',', last)
-  }
+  if before.size > 0 { joined_fields_split(before) }
 }
 
 proof fn line_splits(record: Record) {
@@ -75,14 +53,9 @@ proof fn line_splits(record: Record) {
   flow = record.flow
   key = flow.key
   time_has_no_comma(flow.first)
-  time_has_no_comma(flow.last)
+  time_has_no_comma(flow.last)  // The prover can do without this, but it's part of the reason.
   address_has_no_comma(ip_address(key.version, key.source))
-  address_has_no_comma(ip_address(key.version, key.destination))
-  number_has_no_comma(key.source_port)
-  number_has_no_comma(key.destination_port)
-  number_has_no_comma(key.protocol)
-  number_has_no_comma(flow.packets)
-  number_has_no_comma(flow.bytes)
+  address_has_no_comma(ip_address(key.version, key.destination))  // Likewise.
   joined_fields_split(fields_of(record))
 }
 
@@ -95,15 +68,10 @@ proof fn address_has_its_bytes(bytes: [u8], at: Size, version: IpVersion, addres
     == bytes[at + (if version == :v4 { 12 } else { 0 })..at + 16]
 
   (high, low) = (bytes[at..at + 8], bytes[at + 8..at + 16])
-  loads_64(bytes, at)
   loads_64(bytes, at + 8)
   if version == :v6 {
     big_endian_order(big_endian_bytes(address.high, 8), high)
-    big_endian_order(big_endian_bytes(address.low, 8), low)
   } else {
-    prove low == low[..4] + low[4..]
-    big_endian_join(low[..4], low[4..])
     prove big_endian(low[4..]) == address.low
-    big_endian_order(big_endian_bytes(address.low, 4), low[4..])
   }
 }
