@@ -84,6 +84,11 @@ fn meter_input(edit input: io.Reader, options: Options) -> Totals {
   claim before Meter.flush(_) { io.Reader.fill never failed and flush_output never failed }
   claim if succeeds { io.Reader.fill never failed and flush_output never failed }
 
+  // A run that finishes has lost no output.
+  claim if succeeds {
+    after Stdout.write returned _ { Stdout.flush returned :done }
+  }
+
   timeouts = Timeouts { idle: options.idle_timeout, active: options.active_timeout }
   var flow_meter = Meter.new(options.table_size, timeouts), totals = Totals.new()
   Stdout.write(report.column_names)
@@ -116,9 +121,13 @@ fn meter_input(edit input: io.Reader, options: Options) -> Totals {
   totals
 }
 
+// True if the table's order was right after each packet so far. `Meter.count` says more about what
+// follows from that for late packets.
 spec fn has_ended_the_right_flows() -> Bool {
   every Meter.count(counted, packet) returned records {
-    counted.evicted_least_recent(records) and counted.holds_no_idle_flow(packet)
+    counted.flows.has_oldest_first()
+      and counted.evicted_least_recent(records)
+      and counted.holds_no_idle_flow(packet)
   }
 }
 

@@ -48,6 +48,9 @@ if [ -w /dev/full ]; then
   expect_exit 2 sh -c '"$PROGRAM" in > /dev/full'
   if grep -q 'records:' err; then echo "printed totals for lost output"; exit 1; fi
 
+  # With no headers to read, only the last flush can notice.
+  expect_exit 2 sh -c '"$PROGRAM" - < /dev/null > /dev/full'
+
   # The run stops there, even if its input never ends.
   endless='import sys
 header = open("in", "rb").read()
