@@ -4,6 +4,7 @@
 
 - **What is the probe's layout?** SPEC.md names the fields, but not their sizes or order, and there is no sample file. This program defines a 50-byte layout. Check it against the real probe. Only src/header.stet reads it.
 - **Can timestamps go backward?** SPEC.md doesn't say. We assume that they can, and count such packets like any others.
+- **Should a packet from far in the future hold up the idle timeout?** Today it does. Once its flow is the least recently seen, later flows that go idle wait behind it until it's evicted or the file ends, and may be written as `end`. No packet is lost or miscounted.
 - **Should a rejected header stop the run?** We report it, go on with the next one and exit with 1. Its length can't be trusted, so it is in no record, and isn't part of the file's byte total.
 
 ## Rules that must always hold

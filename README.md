@@ -57,28 +57,40 @@ A header is rejected if it is cut short, has another IP version, has an IPv4 add
 
 ## What's proved
 
-For every input and every choice of options:
+These hold for every input and every choice of options. The proofs trust what std claims of its own functions, and assume that the file doesn't change while it's read.
+
+Of a run that finishes:
 
 - Each header of the input is read once, and is counted in the `file` totals as a packet or as rejected.
-- The output is the column names and a line for each record. For each flow, the bytes and packets in its printed records add up to exactly those of its decoded headers. The two totals of a finished run agree.
-- Each packet is in exactly one record. A record's `first` and `last` are the times of its earliest and latest packets.
-- No record spans longer than the active timeout, even if packets are out of order.
+- The output is the column names and a line for each record, and all of it has been flushed.
+- Each packet is in exactly one printed record, of its own flow. A record's packets and bytes are those of its packets, and its `first` and `last` are their earliest and latest times.
+- Each flow's records add up to its packets, and the `records` totals of packets and bytes equal the `file` totals.
+- The exit code is 1 if a header was rejected, and otherwise 0.
+
+Of every run:
+
 - The meter uses the table size and the timeouts of the command line, and the table never holds more flows than `--table-size`.
-- A flow is ended only if the reason in its record is true. For `evicted`, the table was full and the packet's key wasn't in it.
+- No record spans longer than the active timeout, even if packets are out of order.
+- A flow is ended only if the reason in its record is true. For `evicted`, that means that the table was full and the packet's key wasn't in it.
 - A packet never joins a flow that it's more than the idle timeout away from.
-- A run that fails to read or write doesn't flush the table or print totals, and exits with 2. A finished run exits with 1 if a header was rejected, and otherwise with 0.
+- Once reading or flushing the output has failed, the table isn't flushed, no totals are printed, and the exit code is 2.
 - Decoding yields every field of a valid header, and rejects any other header whole.
-- A record's line has ten columns, which parse back to its times, key, counts and reason. The addresses parse back to the bytes that the header had.
-- A decoded header that is encoded again gives the same 50 bytes. Only the tests encode headers.
+- A record's line has ten columns, which parse back to its times, addresses, ports, protocol, counts and reason. The addresses parse back to the bytes that the header had.
+
+A decoded header that is encoded again gives the same 50 bytes, though only the tests encode headers. It isn't proved that a run finishes, or that it never panics.
 
 ## What's checked as it runs
 
-- The flow that is evicted is the least recently seen. std's `lru` keeps that order but claims nothing about it, so the table checks each flow that it updates or removes, and panics if one was passed over. It's proved that a run which finishes has evicted the right flow every time.
-- A flow is written as soon as a packet shows it to be idle. If time has gone backward, it may wait, but only behind a less recently seen flow that isn't idle. This rests on the same check, and is proved of a run that finishes.
+std's `lru` keeps the flows in order, but claims nothing about that order. So the table checks each flow that it updates or removes, and panics if that flow was passed over. The panic may come after a wrong record has been printed. Given that check, these are proved of a run that finishes:
+
+- Each evicted flow was the least recently seen.
+- A flow is written as soon as a packet shows it to be idle. If time has gone backward, it may wait, but only behind a less recently seen flow that isn't idle.
+
+Counters are checked for overflow, which would take 2^63 packets.
 
 ## What's only tested
 
-- The whole command is compared with simple models, on packets in order of time and out of it.
-- The options' names and defaults, and the text on standard error.
-
-Counters are checked for overflow at run time, which would take 2^63 packets.
+- That the order check never fires, and the order in which idle flows and the final flush are written. The whole command is compared with simple models, on packets in order of time and out of it, and on a file of 300,000 packets.
+- The options' names and defaults, opening FILE, and the exit code for a wrong command line.
+- The names of the columns.
+- The text on standard error, including the report of each rejected header and the counts of records and of reasons.
