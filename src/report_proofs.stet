@@ -72,6 +72,7 @@ proof fn address_has_its_bytes(bytes: [u8], at: Size, version: IpVersion, addres
   if version == :v6 {
     big_endian_order(big_endian_bytes(address.high, 8), high)
   } else {
+    // An IPv4 address fits in 32 bits, so its last 4 bytes hold all of it.
     prove big_endian(low[4..]) == address.low
   }
 }
