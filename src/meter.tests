@@ -95,6 +95,16 @@ test "after a packet from far in the future, flows are still grouped by their ow
     == [(2, 2, :idle), (1, 1, :evicted), (2, 1, :idle), (3, 2, :end)]
 }
 
+test "a flow from the future doesn't keep others from going idle" {
+  expect summarize(with_slots(9), [(1, 24h), (2, 0s), (3, 100s), (4, 1h)])
+    == [(2, 1, :idle), (3, 1, :idle), (1, 1, :end), (4, 1, :end)]
+}
+
+test "after the clock is set back, an idle flow still frees its slot" {
+  expect summarize(with_slots(2), [(1, 1h), (2, 0s), (3, 11s)])
+    == [(2, 1, :idle), (1, 1, :end), (3, 1, :end)]
+}
+
 test "with timeouts of zero, only packets with the same time share a record" {
   meter = Meter.new(9, Timeouts { idle: each(0s, 1h), active: 0s })
   expect summarize(meter, [(1, 1s), (1, 1s), (1, 1s + 1us)]).map(record => record.1) == [2, 1]
