@@ -82,7 +82,7 @@ pub fn Meter.count(edit self, packet: Header) -> List<Record> {
       and @holds_no_idle_flow(packet)
   }
 
-  // Even with late packets, an idle flow is written now unless a less recently seen one isn't idle.
+  // Even with late packets, an idle flow is written now unless a less recently seen one is live.
   claim every key: FlowKey {
     every flow in (old @flows).flows_of(key) {
       if @flows.has_oldest_first() and is_idle(flow, packet.time, @timeouts) {

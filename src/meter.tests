@@ -105,6 +105,25 @@ test "after the clock is set back, an idle flow still frees its slot" {
     == [(2, 1, :idle), (1, 1, :end), (3, 1, :end)]
 }
 
+type FewPorts = u16 where it < 6
+type ShortGap = Int where 0 <= it <= 12
+
+// The strays have ports of their own, from 100 up, and come in any order of time.
+test "packets with later times don't change the records of the traffic that follows them" (
+  strays: List<(FewPorts, u8)>,
+  arrivals: List<(FewPorts, ShortGap)>,
+) {
+  var traffic = List<(u16, Duration)>(), now = 0s
+  for (source_port, gap) in arrivals {
+    now += gap * 1s
+    traffic.push((source_port, now))
+  }
+
+  ahead = strays.map(((source_port, lead)) => (source_port + 100, now + Int(lead) * 1s + 1us))
+  expect summarize(with_slots(12), ahead + traffic).filter(record => record.0 < 100)
+    == summarize(with_slots(12), traffic)
+}
+
 test "with timeouts of zero, only packets with the same time share a record" {
   meter = Meter.new(9, Timeouts { idle: each(0s, 1h), active: 0s })
   expect summarize(meter, [(1, 1s), (1, 1s), (1, 1s + 1us)]).map(record => record.1) == [2, 1]

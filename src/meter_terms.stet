@@ -88,9 +88,15 @@ spec fn is_idle_for(flow: Flow, packet: Header, timeouts: Timeouts) -> Bool {
       and flow.first.micros() - packet.time.micros() > timeouts.idle.micros())
 }
 
-// True if the table has a less recently seen flow that isn't idle.
+// True if the flow's latest packet was within the idle timeout before `now`. A flow from the future
+// is neither live nor idle.
+spec fn is_live(flow: Flow, now: Time, timeouts: Timeouts) -> Bool {
+  flow.last <= now and not is_idle(flow, now, timeouts)
+}
+
+// True if the table has a less recently seen flow that is live.
 spec fn waits(flow: Flow, flows: FlowTable, now: Time, timeouts: Timeouts) -> Bool {
-  any other in flows.flows() { other.seen < flow.seen and not is_idle(other, now, timeouts) }
+  any other in flows.flows() { other.seen < flow.seen and is_live(other, now, timeouts) }
 }
 
 spec fn is_in_order_of_time(packets: [Header]) -> Bool {
