@@ -4,7 +4,6 @@
 
 - **What is the probe's layout?** SPEC.md names the fields, but not their sizes or order, and there is no sample file. This program defines a 50-byte layout. Check it against the real probe. Only src/header.stet reads it.
 - **Can timestamps go backward?** SPEC.md doesn't say. We assume that they can, and count such packets like any others.
-- **Should a packet from far in the future hold up the idle timeout?** Today it does. Once its flow is the least recently seen, later flows that go idle wait behind it until it's evicted or the file ends, and may be written as `end`. No packet is lost or miscounted.
 - **Should a rejected header stop the run?** We report it, go on with the next one and exit with 1. Its length can't be trusted, so it is in no record, and isn't part of the file's byte total.
 
 ## Rules that must always hold
@@ -21,11 +20,11 @@
 
 - The two directions of a conversation are two flows. An IPv4 address and its IPv4-mapped IPv6 form are different addresses.
 - A gap of exactly the idle timeout, or a span of exactly the active timeout, doesn't end a flow. A timeout may be 0s. If a packet is past both, the reason is `idle`.
-- Time passes only with the packets' timestamps. Idle flows are ended before each packet is counted, so they free their slots before anything is evicted.
+- Time passes only with the packets' timestamps. Idle flows are ended before each packet is counted, so they free their slots before anything is evicted, unless they are waiting (see below).
 - The active timeout ends a flow only when its next packet arrives. If none does, the flow ends for one of the other reasons.
-- "Least recently seen" goes by position in the file, and not by timestamp. Idle flows and the final flush are written in that order too.
+- "Least recently seen" goes by position in the file, and not by timestamp. The final flush is written in that order too, and so are idle flows, except that those behind a flow from the future go by their last times.
 - A packet that is earlier than its flow joins it, unless it is more than the idle timeout before the flow's first packet, or the span would exceed the active timeout. Then the flow ends, and the packet starts a new one. Other flows are never ended for being later than a packet.
-- A packet from far in the future looks like a long silence, so all open flows go idle.
-- If time goes backward, an idle flow can wait behind a less recently seen one that has a later time. It still ends as `idle` on its own next packet, but may otherwise be written as `evicted` or `end`.
+- A packet from far in the future looks like a long silence, so all open flows go idle. Its own flow stays until it's evicted, time catches up or the file ends, but keeps no other from going idle. The same goes for the flows that are open when the clock is set back.
+- If time goes backward, an idle flow waits for as long as the least recently seen flow is live, meaning that its last time is within the idle timeout before the packet in hand. That keeps traffic that comes steadily late from being cut short. A waiting flow keeps its slot. It still ends as `idle` on its own next packet, but may otherwise be written as `evicted` or `end`.
 - A packet of length 0 counts as a packet.
 - If reading or writing fails, the run stops without flushing the table or printing totals.

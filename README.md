@@ -36,7 +36,7 @@ reasons: idle=1 active=0 evicted=0 end=1
 | `evicted` | a new flow needed a slot in a full table, and this was the least recently seen |
 | `end` | the file ended |
 
-The exit code is 0 if every header was metered, 1 if some were rejected, and 2 for a wrong command line or a failure to read or write. Memory depends on the number of flows in the table, at roughly 340 bytes each, and not on the size of the file.
+The exit code is 0 if every header was metered, 1 if some were rejected, and 2 for a wrong command line or a failure to read or write. Memory depends on the number of flows in the table, at roughly 340 bytes each, and not on the size of the file. After time has gone back by more than the idle timeout, a flow can take about twice that.
 
 ## The file
 
@@ -84,7 +84,7 @@ A decoded header that is encoded again gives the same 50 bytes, though only the 
 std's `lru` keeps the flows in order, but claims nothing about that order. So the table checks each flow that it updates or removes, and panics if that flow was passed over. The panic may come after a wrong record has been printed. Given that check, these are proved of a run that finishes:
 
 - Each evicted flow was the least recently seen.
-- A flow is written as soon as a packet shows it to be idle. If time has gone backward, it may wait, but only behind a less recently seen flow that isn't idle.
+- A flow is written as soon as a packet shows it to be idle. If time has gone backward, it may wait, but only behind a less recently seen flow that had a packet within the idle timeout before that one. A flow from the future keeps no other waiting.
 
 Counters are checked for overflow, which would take 2^63 packets.
 

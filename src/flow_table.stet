@@ -1,14 +1,24 @@
 // A table with room for a fixed number of flows, which keeps them in the order they were last seen.
+part flow_table_proofs
+
 import lru
 import ./flow { Flow, Measure }
-import ./header { FlowKey }
+import ./header { FlowKey, Time }
+import ./late_flows { LateFlows }
 
 pub type Capacity = Int where it >= 1
+pub type Timeout = Duration where it >= 0s, "can't be negative"
 type Cache = lru.Lru<FlowKey, Flow>
 
 // An Lru can't show its oldest entry without removing it, and the idle timeout has to look at that
 // flow for every packet. So the oldest flow is kept beside the Lru, and takes up one of the slots.
-pub type FlowTable { pub readonly capacity: Capacity, pub readonly oldest: Flow?, newer: Cache }
+pub type FlowTable {
+  pub readonly capacity: Capacity,
+  pub readonly idle_timeout: Timeout,
+  pub readonly oldest: Flow?,
+  newer: Cache,
+  late: LateFlows,
+}
   // The table never holds more flows than its size.
   claim @newer.entries.size + (if @oldest is none { 0 } else { 1 }) <= @capacity
   claim if @oldest is none { @newer.entries.size == 0 }
@@ -21,6 +31,10 @@ pub type FlowTable { pub readonly capacity: Capacity, pub readonly oldest: Flow?
   // The Lru always has room, so it never drops a flow by itself.
   claim lru.is_well_formed(@newer) and lru.is_within_limits(@newer)
   claim @newer.max_entries == @capacity and @newer.max_weight == 0
+
+  // `late` has each flow that is more than the idle timeout earlier than a less recently seen one,
+  // and none that has left.
+  claim @parts().is_indexed()
 
   // lru claims nothing about its order, so the table checks it. A flow that the Lru passed over was
   // seen before `oldest`, and can't be updated or removed without a panic. So a mistake never goes
@@ -61,6 +75,7 @@ pub spec fn FlowTable.total(self, measure: Measure) -> Int {
 // True if this table is `larger` with just `flow` taken out.
 pub spec fn FlowTable.is_without(self, larger: FlowTable, flow: Flow) -> Bool {
   @capacity == larger.capacity
+    and @idle_timeout == larger.idle_timeout
     and @flows().size == larger.flows().size - 1
     and larger.flows().has(flow)
     and not @has(flow.key)
@@ -74,11 +89,13 @@ pub spec fn FlowTable.is_without(self, larger: FlowTable, flow: Flow) -> Bool {
     }
 }
 
-pub fn FlowTable.new(capacity: Capacity) -> FlowTable {
+pub fn FlowTable.new(capacity: Capacity, idle_timeout: Timeout) -> FlowTable {
+  claim result.idle_timeout == idle_timeout
   claim result.capacity == capacity and result.flows().size == 0
   claim every key: FlowKey { result.flows_of(key) == [] }
 
-  FlowTable { capacity, oldest: none, newer: lru.Lru.new(max_entries: capacity, max_weight: 0) }
+  newer: Cache = lru.Lru.new(max_entries: capacity, max_weight: 0)
+  FlowTable { capacity, idle_timeout, oldest: none, newer, late: LateFlows.new() }
 }
 
 pub fn FlowTable.size(self) -> Int {
@@ -104,6 +121,9 @@ pub fn FlowTable.add(edit self, flow: Flow) {
     _ = @newer.put(flow.key, flow, weight: 0)
     prove flows_in(@newer) == flows_in(old @newer) + [flow]
   }
+
+  @late.add_if_late(flow, @idle_timeout)
+  proof index_follows(@parts(), (old self).parts(), old @late, removed: none, added: flow)
 }
 
 pub fn FlowTable.remove_oldest(edit self) -> Flow? {
@@ -118,7 +138,44 @@ pub fn FlowTable.remove_oldest(edit self) -> Flow? {
   }
 
   if @oldest is some(next) and next.seen < flow.seen { out_of_order() }
+  @late.remove(flow)
+  proof index_follows(@parts(), (old self).parts(), @late, removed: flow, added: none)
   flow
+}
+
+pub fn FlowTable.remove(edit self, flow: Flow) {
+  proved require @flows().has(flow)
+
+  claim @is_without(old self, flow)
+
+  if @oldest?.key == flow.key {
+    _ = @remove_oldest()
+  } else {
+    if @oldest is some(oldest) and flow.seen < oldest.seen { out_of_order() }
+    @newer.remove(flow.key)
+    proof removal_subtracts(@newer, old @newer, flow)
+    @late.remove(flow)
+    proof index_follows(@parts(), (old self).parts(), @late, removed: flow, added: none)
+  }
+}
+
+// The next flow to end as idle at this time. That's the least recently seen, unless it's later than
+// `now`, and so may never go idle. Then it's the earliest of the late flows behind it.
+//
+// Taking the earliest every time would be simpler. But if some of the traffic came steadily late,
+// each packet that's on time would then cut all the flows of that traffic short.
+pub fn FlowTable.next_idle(self, now: Time) -> Flow? {
+  claim if result is some(flow) { @flows().has(flow) and now - flow.last > @idle_timeout }
+  claim if result is none and @oldest is some(oldest) {
+    now - oldest.last <= @idle_timeout
+      and if oldest.last > now and @has_oldest_first() {
+        every flow in @flows() { now - flow.last <= @idle_timeout }
+      }
+  }
+
+  oldest = try @oldest
+  flow = if oldest.last <= now { oldest } else { try @late.earliest() }
+  if now - flow.last > @idle_timeout { flow } else { none }
 }
 
 // Looks up a flow, which doesn't count as seeing it.
@@ -159,6 +216,10 @@ pub fn FlowTable.update(edit self, current: Flow, flow: Flow) {
     proof lru.value_of_after_update(@newer, found, at, flow.key)
     prove flows_in(old @newer)[at] == current
     prove flows_in(@newer) == flows_in(old @newer).with_item_at(at, flow)
+    @late.remove(current)
+    spec between = @late
+    @late.add_if_late(flow, @idle_timeout)
+    proof index_follows(@parts(), (old self).parts(), between, removed: current, added: flow)
   }
 }
 

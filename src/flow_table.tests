@@ -5,7 +5,7 @@ type SmallCapacity = Int where 1 <= it <= 5
 type Step = see(FewPorts, u32) | remove_oldest
 
 test "the table acts like a list in order of age" (capacity: SmallCapacity, steps: List<Step>) {
-  var flows = FlowTable.new(capacity), list = List<Flow>()
+  var flows = FlowTable.new(capacity, idle_timeout: 15s), list = List<Flow>()
   for seen, step in steps {
     match step {
       :see(source_port, length) => {

@@ -4,9 +4,9 @@
 import cli
 import io
 import system
-import ./flow_table { Capacity }
+import ./flow_table { Capacity, Timeout }
 import ./header
-import ./meter { Meter, Record, Timeout, Timeouts }
+import ./meter { Meter, Record, Timeouts }
 import ./report { Totals }
 
 const exit_rejected_headers: u8 = 1

@@ -155,9 +155,11 @@ fn model_lines(packets: [Sent], slots: Int, idle: Int, active: Int) -> List<Text
 fn model_lines_in_any_order(packets: [Sent], slots: Int, idle: Int, active: Int) -> List<Text> {
   var open = List<List<Sent>>(), lines = List<Text>()
   for packet in packets {
-    // An idle flow waits behind a less recently seen one that isn't idle.
-    while open.size > 0 and packet.second - latest(open[0]) > idle {
-      lines.push(model_line(open.remove(0), "idle"))
+    // Idle flows wait if the least recently seen flow is live, but not if it's from the future.
+    while open.find_min_by(flow => latest(flow)) is some(quietest) {
+      next = if latest(open[0]) > packet.second { quietest } else { 0 }
+      if packet.second - latest(open[next]) <= idle { break }
+      lines.push(model_line(open.remove(next), "idle"))
     }
 
     var own = List<Sent>()

@@ -2,7 +2,7 @@
 part meter_terms, meter_proofs
 
 import ./flow { Flow, Measure, accounts_for }
-import ./flow_table { Capacity, FlowTable }
+import ./flow_table { Capacity, FlowTable, Timeout }
 import ./header { FlowKey, Header, Time }
 
 // Why a flow's record was written.
@@ -10,7 +10,6 @@ pub type Reason = idle | active | evicted | end
 
 pub data Record { flow: Flow, reason: Reason }
 
-pub type Timeout = Duration where it >= 0s, "can't be negative"
 pub data Timeouts { idle: Timeout, active: Timeout }
 
 // `packets` is all that it has been given, and `records` all that it has returned.
@@ -21,6 +20,8 @@ pub type Meter {
   pub readonly packets: ProofOnly<List<Header>> = proof_only([]),
   pub readonly records: ProofOnly<List<Record>> = proof_only([]),
 }
+  claim @flows.idle_timeout == @timeouts.idle
+
   // Nothing spans longer than the active timeout.
   claim every flow in @flows.flows() { lasts_at_most(flow, @timeouts.active) }
   claim every record in @records { lasts_at_most(record.flow, @timeouts.active) }
@@ -40,7 +41,7 @@ pub fn Meter.new(table_size: Capacity, timeouts: Timeouts) -> Meter {
   claim result.flows.capacity == table_size and result.flows.flows().size == 0
   claim result.timeouts == timeouts and result.packets == [] and result.records == []
 
-  Meter { timeouts, flows: FlowTable.new(table_size) }
+  Meter { timeouts, flows: FlowTable.new(table_size, timeouts.idle) }
 }
 
 // Counts a packet, and returns the records of the flows that its arrival ends.
@@ -127,11 +128,13 @@ fn Timeouts.reason_to_split(self, flow: Flow, time: Time) -> Reason? {
   none
 }
 
-// Ends flows from the least recently seen on, until it comes to one that isn't idle.
+// Ends idle flows, until none is left or the least recently seen flow is live.
 //
 // `now` is the time of the packet in hand, and not the latest time so far, which one packet from
 // far in the future would leave stuck there.
 fn end_idle_flows(edit flows: FlowTable, timeouts: Timeouts, now: Time) -> List<Record> {
+  proved require flows.idle_timeout == timeouts.idle
+
   claim every measure: Measure {
     flows.total(measure) + total(result, measure) == (old flows).total(measure)
   }
@@ -139,7 +142,7 @@ fn end_idle_flows(edit flows: FlowTable, timeouts: Timeouts, now: Time) -> List<
   claim flows.capacity == old flows.capacity and moves_to(result, flows, old flows)
   claim every flow in flows.flows() { (old flows).flows().has(flow) }
   claim if flows.has_oldest_first() { (old flows).has_oldest_first() }
-  claim if flows.oldest is some(oldest) { not is_idle(oldest, now, timeouts) }
+  claim is_done_with_idle(flows, now, timeouts)
   claim flows.flows().size + result.size == (old flows).flows().size
   claim every record in result {
     record.reason == :idle
@@ -148,10 +151,11 @@ fn end_idle_flows(edit flows: FlowTable, timeouts: Timeouts, now: Time) -> List<
   }
 
   var records = List<Record>()
-  while flows.oldest is some(oldest) and now - oldest.last > timeouts.idle {
+  while flows.next_idle(now) is some(flow) {
     invariant moves_to(records, flows, old flows)
 
-    records.push(end_oldest(edit flows, :idle))
+    flows.remove(flow)
+    records.push(Record { flow, reason: :idle })
   }
 
   records

@@ -95,6 +95,11 @@ test "after a packet from far in the future, flows are still grouped by their ow
     == [(2, 2, :idle), (1, 1, :evicted), (2, 1, :idle), (3, 2, :end)]
 }
 
+test "traffic that comes steadily late isn't cut short by the traffic that's on time" {
+  packets: List<(u16, Duration)> = [(1, 60s), (2, 0s), (1, 61s), (2, 1s), (1, 62s), (2, 2s)]
+  expect summarize(with_slots(9), packets) == [(1, 3, :end), (2, 3, :end)]
+}
+
 test "a flow from the future doesn't keep others from going idle" {
   expect summarize(with_slots(9), [(1, 24h), (2, 0s), (3, 100s), (4, 1h)])
     == [(2, 1, :idle), (3, 1, :idle), (1, 1, :end), (4, 1, :end)]

@@ -99,7 +99,7 @@ proof fn idle_flows_are_gone(
   packet: Header,
   timeouts: Timeouts,
 ) {
-  require if flows.oldest is some(oldest) { not is_idle(oldest, packet.time, timeouts) }
+  require is_done_with_idle(flows, packet.time, timeouts)
   require if is_in_order_of_time(packets) {
     every flow in flows.flows() { packets.get(flow.seen)?.time == flow.last }
   }
@@ -113,7 +113,7 @@ proof fn idle_flows_are_gone(
   }
 }
 
-// Whatever the times are, an idle flow that is left waits behind the oldest, which isn't idle.
+// Whatever the times are, an idle flow that is left waits behind the oldest, which is live.
 proof fn idle_flows_wait(
   records: [Record],
   flows: FlowTable,
@@ -127,7 +127,7 @@ proof fn idle_flows_wait(
     before.flows().has(flow) and is_last_of(flow.key, packets, flow.seen)
   }
 
-  require if flows.oldest is some(oldest) { not is_idle(oldest, now, timeouts) }
+  require is_done_with_idle(flows, now, timeouts)
 
   claim every key: FlowKey {
     every flow in before.flows_of(key) {

@@ -99,6 +99,16 @@ spec fn waits(flow: Flow, flows: FlowTable, now: Time, timeouts: Timeouts) -> Bo
   any other in flows.flows() { other.seen < flow.seen and is_live(other, now, timeouts) }
 }
 
+// True if the least recently seen flow isn't idle, and nor is any other unless that one is live.
+spec fn is_done_with_idle(flows: FlowTable, now: Time, timeouts: Timeouts) -> Bool {
+  if flows.oldest is some(oldest) {
+    not is_idle(oldest, now, timeouts)
+      and if flows.has_oldest_first() and oldest.last > now {
+        every flow in flows.flows() { not is_idle(flow, now, timeouts) }
+      }
+  }
+}
+
 spec fn is_in_order_of_time(packets: [Header]) -> Bool {
   every later in 0..packets.size {
     every earlier in 0..later { packets[earlier].time <= packets[later].time }

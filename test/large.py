@@ -63,8 +63,13 @@ def model_endings(packets):
         return key, len(flows.pop(key)), reason
 
     for key, time, _ in packets:
-        while flows and time - max(next(iter(flows.values()))) > IDLE:
-            yield end(next(iter(flows)), "idle")
+        while flows:
+            due = next(iter(flows))
+            if max(flows[due]) > time:  # A flow from the future keeps no other waiting.
+                due = min(flows, key=lambda other: max(flows[other]))
+            if time - max(flows[due]) <= IDLE:
+                break
+            yield end(due, "idle")
         if key in flows:
             first, last = min(flows[key]), max(flows[key])
             if not first - IDLE <= time <= last + IDLE:
