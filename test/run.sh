@@ -48,6 +48,10 @@ if [ -w /dev/full ]; then
   expect_exit 2 sh -c '"$PROGRAM" in > /dev/full'
   if grep -q 'records:' err; then echo "printed totals for lost output"; exit 1; fi
 
+  # The totals are output too, though they go to standard error.
+  expect_exit 2 sh -c '"$PROGRAM" in 2> /dev/full'
+  expect_exit 2 sh -c '"$PROGRAM" short 2> /dev/full'
+
   # With no headers to read, only the last flush can notice.
   expect_exit 2 sh -c '"$PROGRAM" - < /dev/null > /dev/full'
 
