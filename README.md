@@ -65,7 +65,7 @@ Of a run that finishes:
 - The output is the column names and a line for each record, and all of it has been flushed.
 - Each packet is in exactly one printed record, of its own flow. A record's packets and bytes are those of its packets, and its `first` and `last` are their earliest and latest times.
 - Each flow's records add up to its packets, and the `records` totals of packets and bytes equal the `file` totals.
-- The exit code is 1 if a header was rejected, and otherwise 0.
+- The exit code is 2 if writing the totals fails. Otherwise it's 1 if a header was rejected, or else 0.
 
 Of every run:
 

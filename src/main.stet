@@ -180,19 +180,26 @@ fn run(options: Options) -> Totals {
 }
 
 fn main() -> u8 {
-  // Only a run that finished prints totals. Its exit code says whether any header was rejected.
+  // Only a run that finished prints totals. Once they're written, its exit code says whether any
+  // header was rejected.
   claim before Totals.summary(shown) {
     last meter_input returned totals and identical(shown, totals)
   }
 
   claim every meter_input returned totals {
-    result == if totals.rejected_headers > 0 { 1 } else { 0 }
+    if last Stderr.write(_) returned :done {
+      result == if totals.rejected_headers > 0 { 1 } else { 0 }
+    } else {
+      result == 2
+    }
   }
 
   claim if run failed _ { result == 2 }
 
   options = cli.read<Options>("flowmeter") catch e { return cli.report(e) }
   totals = run(options) catch e { return io.report(exit_io_error, "flowmeter: {e}") }
-  io.print_error(totals.summary())
+
+  // `io.print_error` wouldn't say if the totals were lost.
+  if Stderr.write("{totals.summary()}\n") is :failed(_) { return exit_io_error }
   if totals.rejected_headers > 0 { exit_rejected_headers } else { 0 }
 }
