@@ -36,7 +36,7 @@ reasons: idle=1 active=0 evicted=0 end=1
 | `evicted` | a new flow needed a slot in a full table, and this was the least recently seen |
 | `end` | the file ended |
 
-The exit code is 0 if every header was metered, 1 if some were rejected, and 2 for a wrong command line or a failure to read or write. Memory depends on the number of flows in the table, at roughly 340 bytes each, and not on the size of the file. After time has gone back by more than the idle timeout, a flow can take about twice that.
+The exit code is 0 if every header was metered, 1 if some were rejected, and 2 for a wrong command line or a failure to read or write. If the output's reader goes away, as with `| head`, the run ends quietly with 141. Memory depends on the number of flows in the table, at roughly 340 bytes each, and not on the size of the file. After time has gone back by more than the idle timeout, a flow can take about twice that.
 
 ## The file
 
@@ -71,9 +71,9 @@ Of every run:
 
 - The meter uses the table size and the timeouts of the command line, and the table never holds more flows than `--table-size`.
 - No record spans longer than the active timeout, even if packets are out of order.
-- A flow is ended only if the reason in its record is true. For `evicted`, that means that the table was full and the packet's key wasn't in it.
+- A flow is ended only if the reason in its record is true. For `evicted`, that means that the table was full and the packet's key wasn't in it. For `idle`, it goes by the time of the packet in hand, so one wrong timestamp can end flows that are still busy.
 - A packet never joins a flow that it's more than the idle timeout away from.
-- Once reading or flushing the output has failed, the table isn't flushed, no totals are printed, and the exit code is 2.
+- Once reading or flushing the output has failed, the table isn't flushed, no totals are printed, and the exit code is 2. A closed pipe ends the run before that, with 141.
 - Decoding yields every field of a valid header, and rejects any other header whole.
 - A record's line has ten columns, which parse back to its times, addresses, ports, protocol, counts and reason. The addresses parse back to the bytes that the header had.
 
@@ -84,7 +84,7 @@ A decoded header that is encoded again gives the same 50 bytes, though only the 
 std's `lru` keeps the flows in order, but claims nothing about that order. So the table checks each flow that it updates or removes, and panics if that flow was passed over. The panic may come after a wrong record has been printed. Given that check, these are proved of a run that finishes:
 
 - Each evicted flow was the least recently seen.
-- A flow is written as soon as a packet shows it to be idle. If time has gone backward, it may wait, but only behind a less recently seen flow that had a packet within the idle timeout before that one. A flow from the future keeps no other waiting.
+- A flow is written as soon as a packet shows it to be idle. If time has gone backward, it may wait, but only behind a less recently seen flow that is neither idle nor from the future.
 
 Counters are checked for overflow, which would take 2^63 packets.
 
