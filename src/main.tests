@@ -1,7 +1,9 @@
 // These tests run the real main on a simulated machine.
 import random
+import u128 { U128 }
 import server/scenarios { CommandResult, run_command, start_command }
-import ./samples { sample_packet }
+import ./header { FlowKey, Header }
+import ./samples { sample_key, sample_packet }
 
 fn sample_file() -> List<u8> {
   [sample_packet(1, 0s, 10), sample_packet(2, 1s, 20), sample_packet(1, 2s, 40)].flat_map(
@@ -263,5 +265,56 @@ test "a damaged byte costs at most its own header" (position: u8, new_byte: u8) 
 
     rejected = outcome.stderr.count("rejected the header")
     expect rejected <= 1 and packets + rejected == 3 and outcome.exit_code == rejected
+  })
+}
+
+// ## Damaged files
+
+// A header of one of two flows, this many microseconds after 2023-11-14T22:13:20Z.
+fn tcp_header(micros: Int, length: u32) -> List<u8> {
+  key = FlowKey { ..sample_key(30_000), destination_port: 80, protocol: 6 }
+  Header { time: Moment.from_seconds(1_700_000_000) + micros * 1us, key, length }.encode()
+}
+
+fn udp_header(micros: Int, length: u32) -> List<u8> {
+  (source, destination) = (U128 { low: 0x0a00_0003 }, U128 { low: 0x0a00_0004 })
+  key = FlowKey { ..sample_key(30_001), source, destination }
+  Header { time: Moment.from_seconds(1_700_000_000) + micros * 1us, key, length }.encode()
+}
+
+// The line for a record of `tcp_header`s. `counts` is its packets, bytes and reason.
+fn tcp_line(first: Int, last: Int, counts: Str) -> Text {
+  "{time_after(first)},{time_after(last)},10.0.0.1,30000,10.0.0.2,80,6,{counts}\n"
+}
+
+fn time_after(micros: Int) -> Text { "2023-11-14T22:13:20.{micros.zero_pad(6)}Z" }
+
+test "no record is made up from a file that has lost bytes" with scenarios {
+  contents = concat([
+    tcp_header(32, 60),
+    tcp_header(65_568, 1400),
+    udp_header(131_104, 80)[7..],
+    tcp_header(196_640, 1400),
+    udp_header(262_145, 80),
+    tcp_header(327_712, 40),
+    tcp_header(393_248, 40),
+  ])
+  expected = CommandResult {
+    exit_code: 3,
+    stdout: report.column_names + tcp_line(32, 65_568, "2,1460,end"),
+    stderr: """
+      flowmeter: rejected the header at byte 100: its time is after the year 9999
+      flowmeter: rejected the header at byte 150: its time is after the year 9999
+      flowmeter: stopped at byte 100, after two rejected headers in a row
+      file:    packets=2 bytes=1460 rejected=2
+      records: packets=2 bytes=1460 count=1
+      reasons: idle=0 active=0 evicted=0 end=1
+
+      """,
+  }
+
+  with_file(contents, () => {
+    expect run_command("in") == expected
+    expect run_command("-", input: contents) == expected
   })
 }
