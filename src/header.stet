@@ -84,6 +84,20 @@ pub spec fn packets_in(file: [u8]) -> [Header] {
     }
 }
 
+// True if two headers in a row are rejected, and the first is at this offset. The second may be cut
+// short.
+pub spec fn rejects_two_at(file: [u8], at: Int) -> Bool {
+  0 <= at < file.size - size
+    and at % size == 0
+    and not is_valid(file[at..at + size])
+    and not is_valid(file[at + size..].first_items(size))
+}
+
+// True if the headers before this position never have two in a row that are rejected.
+pub spec fn is_sound_before(file: [u8], position: Int) -> Bool {
+  every at in 0..position - size { not rejects_two_at(file, at) }
+}
+
 // Decodes one header. `bytes` is shorter than `size` only at the end of a file.
 pub fn decode(bytes: [u8]) -> Header {
   require bytes.size <= size

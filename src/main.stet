@@ -57,6 +57,13 @@ fn meter_input(edit input: io.Reader, options: Options) -> Totals {
     }
   }
 
+  // After two rejected headers in a row, it doesn't take or wait for any more of the input.
+  claim before io.Reader.fill(reader, _) {
+    every file: List<u8> {
+      if io.holds(reader.name, file) { header.is_sound_before(file, reader.position()) }
+    }
+  }
+
   // The records add up to the file.
   claim if succeeds { result.in_records == result.in_file } by { result.agree() }
 

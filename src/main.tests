@@ -318,3 +318,60 @@ test "no record is made up from a file that has lost bytes" with scenarios {
     expect run_command("-", input: contents) == expected
   })
 }
+
+type Damage = lose | insert(u8) | overwrite(u8)
+type DamagedBytes = Int where 1 <= it <= 120
+
+fn damaged_file(damages: [(Damage, u16, DamagedBytes)]) -> List<u8> {
+  var contents = List<u8>()
+  for step in 0..12 {
+    micros = step * 65_537
+    contents.append(if step % 3 == 2 { udp_header(micros, 80) } else { tcp_header(micros, 1400) })
+  }
+
+  for (damage, position, count) in damages {
+    start = Int(position) * 37 % (contents.size + 1)  // This spreads out small numbers.
+    (before, after) = (contents[..start], contents[min(start + count, contents.size)..])
+    contents = match damage {
+      :lose => concat([before, after])
+      :insert(byte) => concat([before, List.filled(count, byte), contents[start..]])
+      :overwrite(byte) => concat([before, List.filled(count, byte), after])
+    }
+  }
+
+  contents
+}
+
+fn is_rejected(piece: [u8]) -> Bool {
+  _ = header.decode(piece) catch _ { return true }
+  false
+}
+
+test "a damaged file gives the records of its valid headers, up to two rejected in a row" (
+  damages: List<(Damage, u16, DamagedBytes)>,
+) with scenarios {
+  contents = damaged_file(damages)
+  pieces = contents.chunks(header.size).list()
+  verdicts = pieces.map(piece => if is_rejected(piece) { "x" } else { "." }).join("")
+  stop = verdicts.find_bytes("xx")
+  metered = if stop is some(at) { pieces[..at + 2] } else { pieces[..] }
+  valid = metered.filter(piece => not is_rejected(piece))
+  rejected = metered.size - valid.size
+  with_file(contents, () => {
+    outcome = run_command("in")
+    undamaged = run_command("-", input: valid.flat_map(piece => copy piece))
+    expect outcome.stdout == undamaged.stdout
+    expect outcome.exit_code == if stop is not none { 3 } else if rejected > 0 { 1 } else { 0 }
+
+    messages = outcome.stderr.lines()
+    expect messages[..rejected].all(line => line.starts_with("flowmeter: rejected the header"))
+    stop_line = if stop is some(at) {
+      "flowmeter: stopped at byte {at * header.size}, after two rejected headers in a row\n"
+    } else {
+      ""
+    }
+
+    expect messages[rejected..].join("\n") + "\n"
+      == stop_line + undamaged.stderr.replace("rejected=0", "rejected={rejected}")
+  })
+}
