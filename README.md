@@ -34,9 +34,9 @@ reasons: idle=1 active=0 evicted=0 end=1
 | `idle` | the flow had no packets for longer than the idle timeout |
 | `active` | its next packet would have made it span longer than the active timeout, and starts a new record |
 | `evicted` | a new flow needed a slot in a full table, and this was the least recently seen |
-| `end` | the file ended |
+| `end` | the file ended, or two rejected headers in a row stopped the run |
 
-The exit code is 0 if every header was metered, 1 if some were rejected, and 2 for a wrong command line or a failure to read or write. If the output's reader goes away, as with `| head`, the run ends quietly with 141. Memory depends on the number of flows in the table, at roughly 340 bytes each, and not on the size of the file. After time has gone back by more than the idle timeout, a flow can take about twice that.
+The exit code is 0 if every header was metered, 1 if some were rejected and skipped, 3 if two rejected headers in a row stopped the run, and 2 for a wrong command line or a failure to read or write, even after such a stop. If the output's reader goes away, as with `| head`, the run ends quietly with 141. Memory depends on the number of flows in the table, at roughly 340 bytes each, and not on the size of the file. After time has gone back by more than the idle timeout, a flow can take about twice that.
 
 ## The file
 
@@ -53,7 +53,13 @@ It is a run of 50-byte headers, with nothing before or between them. Numbers are
 | 45 | 1 | protocol |
 | 46 | 4 | length of the packet in bytes |
 
-A header is rejected if it is cut short, has another IP version, has an IPv4 address of more than 32 bits, or has a time after the year 9999. Each one is reported with its offset and left out of the byte totals, and the run goes on.
+A header is rejected if it is cut short, has another IP version, has an IPv4 address of more than 32 bits, or has a time after the year 9999. Each one is reported with its offset and left out of the byte totals. If it has no other next to it, the run goes on.
+
+**Two rejected headers in a row stop the run,** whatever they were rejected for, and even if the second is the file's last. That's how a file looks once it has lost bytes, and nothing in it says where its headers begin again. Both are reported, and then this, with the offset of the first:
+
+    flowmeter: stopped at byte 100, after two rejected headers in a row
+
+Nothing after them is metered, reported or counted, and the run doesn't wait for the rest of a pipe. The open flows are written as `end`. The totals cover the input up to the stop, with both headers in `rejected`.
 
 ## What's proved
 
@@ -61,14 +67,16 @@ These hold for every input and every choice of options. The proofs trust what st
 
 Of a run that finishes:
 
-- Each header of the input is read once, and is counted in the `file` totals as a packet or as rejected.
+- It stops at the first two rejected headers in a row, or else reads the whole input. The lines below are about the input up to that stop.
+- Each header is read once, and is counted in the `file` totals as a packet or as rejected.
 - The output is the column names and a line for each record, and all of it has been flushed.
 - Each packet is in exactly one printed record, of its own flow. A record's packets and bytes are those of its packets, and its `first` and `last` are their earliest and latest times.
 - Each flow's records add up to its packets, and the `records` totals of packets and bytes equal the `file` totals.
-- The exit code is 2 if writing the totals fails. Otherwise it's 1 if a header was rejected, or else 0.
+- The exit code is 2 if writing the totals fails. Otherwise it's 3 if the run was stopped, 1 if a header was rejected, or else 0.
 
 Of every run:
 
+- After two rejected headers in a row, it doesn't ask for another header.
 - The meter uses the table size and the timeouts of the command line, and the table never holds more flows than `--table-size`.
 - No record spans longer than the active timeout, even if packets are out of order.
 - A flow is ended only if the reason in its record is true. For `evicted`, that means that the table was full and the packet's key wasn't in it. For `idle`, it goes by the time of the packet in hand, so one wrong timestamp can end flows that are still busy.
@@ -93,4 +101,4 @@ Counters are checked for overflow, which would take 2^63 packets.
 - That the order check never fires, and the order in which idle flows and the final flush are written. The whole command is compared with simple models, on packets in order of time and out of it, and on a file of 300,000 packets.
 - The options' names and defaults, opening FILE, and the exit code for a wrong command line.
 - The names of the columns.
-- The text on standard error, including the report of each rejected header and the counts of records and of reasons.
+- The text on standard error, including the reports of rejected headers and of the stop, and the counts of records and of reasons.

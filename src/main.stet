@@ -11,6 +11,7 @@ import ./report { Totals }
 
 const exit_rejected_headers: u8 = 1
 const exit_io_error: u8 = 2
+const exit_stopped: u8 = 3
 
 // Builds flow records from a file of packet headers, or from standard input if FILE is -.
 data Options {
@@ -40,20 +41,26 @@ spec fn follows(flow_meter: Meter, options: Options) -> Bool {
     and flow_meter.timeouts.active == options.active_timeout
 }
 
-// Meters all of the input. It holds only the table in memory, so the input can be any size.
+// Meters the input, to its end or until two headers in a row are rejected. That's the sign that
+// bytes were lost, and nothing in a file says where its headers begin again.
+//
+// It holds only the table in memory, so the input can be any size.
 fn meter_input(edit input: io.Reader, options: Options) -> Totals {
   proved require input.position() == 0 and input.end == system.no_limit
 
   // It prints the column names and a line for each of `result.records`, and nothing else.
   claim if succeeds { io.printed() == report.csv(result.records) }
 
-  // Each header of the input is counted once, as a packet or as rejected. Each packet is in exactly
-  // one of the printed records, and each key's records add up to its packets.
+  // It stops at the first two rejected headers in a row, and only there. Each header up to the stop
+  // is counted once, as a packet or as rejected. Each packet is in exactly one of the printed
+  // records, and each key's records add up to its packets.
   claim every file: List<u8> {
     if succeeds and io.holds(input.name, file) {
-      result.describes(file)
-        and meter.covers(result.records, header.packets_in(file))
-        and meter.adds_up(result.records, header.packets_in(file))
+      metered = up_to_stop(file, result.stopped_at)
+      is_right_stop(file, result.stopped_at)
+        and result.describes(metered)
+        and meter.covers(result.records, header.packets_in(metered))
+        and meter.adds_up(result.records, header.packets_in(metered))
     }
   }
 
@@ -84,8 +91,15 @@ fn meter_input(edit input: io.Reader, options: Options) -> Totals {
     every record in result.records { meter.lasts_at_most(record.flow, options.active_timeout) }
   }
 
-  // The table is flushed only at the end of the input.
-  claim before Meter.flush(_) { last io.Reader.fill(_, header.size) returned 0 }
+  // The table is flushed only at the end of the input, or at the stop.
+  claim before Meter.flush(_) {
+    last io.Reader.fill(_, header.size) returned 0 or report_stop called
+  }
+
+  // A stop is reported, with its offset, and a run that goes on reports none.
+  claim if succeeds {
+    if result.stopped_at is some(at) { report_stop(at) called } else { report_stop never called }
+  }
 
   // It stops at a failure to read or write, and doesn't flush the table.
   claim before Meter.flush(_) { io.Reader.fill never failed and flush_output never failed }
@@ -98,6 +112,7 @@ fn meter_input(edit input: io.Reader, options: Options) -> Totals {
 
   timeouts = Timeouts { idle: options.idle_timeout, active: options.active_timeout }
   var flow_meter = Meter.new(options.table_size, timeouts), totals = Totals.new()
+  var just_rejected: Int? = none  // The offset of the previous header, if it was rejected.
   Stdout.write(report.column_names)
   while input.fill(header.size) > 0 {
     invariant follows(flow_meter, options)
@@ -105,18 +120,31 @@ fn meter_input(edit input: io.Reader, options: Options) -> Totals {
     invariant every file: List<u8> {
       if io.holds(input.name, file) {
         has_read(file, input.position(), flow_meter.packets, totals.rejected_headers)
+          and header.is_sound_before(file, input.position())
+          and (input.position() == file.size
+            or just_rejected == rejected_before(file, input.position()))
       }
     }
 
+    invariant totals.stopped_at is none and report_stop never called
     invariant if flow_meter.flows.has_oldest_first() { has_ended_the_right_flows() }
     invariant totals.packets == flow_meter.packets and totals.records == flow_meter.records
     invariant io.printed() == report.csv(totals.records)
 
+    offset = input.position()
     if read_header(edit input) is some(packet) {
+      just_rejected = none
       totals.add_packet(packet)
       write_records(flow_meter.count(packet), edit totals)
     } else {
       totals.rejected_headers += 1
+      if just_rejected is some(first) {
+        totals.stopped_at = first
+        report_stop(first)
+        break
+      }
+
+      just_rejected = offset
     }
 
     // The next read would flush the output anyway, but wouldn't say if any was lost.
@@ -146,6 +174,29 @@ spec fn has_read(file: [u8], position: Int, packets: [header.Header], rejected: 
     and packets.size + rejected == position.ceil_div(header.size)
 }
 
+// The offset of the header that ends at `position`, if there is one and it's rejected.
+spec fn rejected_before(file: [u8], position: Int) -> Int? {
+  start = position - header.size
+  if 0 <= start and position <= file.size and not header.is_valid(file[start..position]) {
+    start
+  } else {
+    none
+  }
+}
+
+// True if `stop` is the offset of the file's first two rejected headers in a row, or none if it has
+// no such two.
+spec fn is_right_stop(file: [u8], stop: Int?) -> Bool {
+  at = stop else return header.is_sound_before(file, file.size)
+  header.rejects_two_at(file, at) and header.is_sound_before(file, at + header.size)
+}
+
+// The part of the file that a run covers, which includes the two headers that stopped it.
+spec fn up_to_stop(file: [u8], stop: Int?) -> [u8] {
+  at = stop else return file
+  file.first_items(at + 2 * header.size)
+}
+
 // This calls `Stdout.write` itself, since a claim can't see what's printed through a callback.
 fn write_records(records: [Record], edit totals: Totals) {
   claim io.printed() == records.flat_map(record => report.line_of(record))
@@ -163,7 +214,7 @@ fn flush_output() {
 }
 
 // Takes the next header from the input's buffer. If it's rejected, says why and returns none.
-// Headers have a fixed size, so the next one can still be read.
+// Headers have a fixed size, so the next one can still be read, unless bytes were lost.
 fn read_header(edit input: io.Reader) -> header.Header? {
   spec piece = (old input).buffered().first_items(header.size)
   claim input.position() == (old input).position() + piece.size
@@ -181,21 +232,29 @@ fn read_header(edit input: io.Reader) -> header.Header? {
   packet
 }
 
+fn report_stop(offset: Int) {
+  io.print_error("flowmeter: stopped at byte {offset}, after two rejected headers in a row")
+}
+
 fn run(options: Options) -> Totals {
   var input = io.reader_or_stdin(options.file.path())
   meter_input(edit input, options)
 }
 
 fn main() -> u8 {
-  // Only a run that finished prints totals. Once they're written, its exit code says whether any
-  // header was rejected.
+  // Only a run that finished prints totals. Once they're written, its exit code says whether it
+  // was stopped, or else whether any header was rejected.
   claim before Totals.summary(shown) {
     last meter_input returned totals and identical(shown, totals)
   }
 
   claim every meter_input returned totals {
     if last Stderr.write(_) returned :done {
-      result == if totals.rejected_headers > 0 { 1 } else { 0 }
+      if totals.stopped_at is not none {
+        result == 3
+      } else {
+        result == if totals.rejected_headers > 0 { 1 } else { 0 }
+      }
     } else {
       result == 2
     }
@@ -208,5 +267,6 @@ fn main() -> u8 {
 
   // `io.print_error` wouldn't say if the totals were lost.
   if Stderr.write("{totals.summary()}\n") is :failed(_) { return exit_io_error }
+  if totals.stopped_at is not none { return exit_stopped }
   if totals.rejected_headers > 0 { exit_rejected_headers } else { 0 }
 }

@@ -282,9 +282,20 @@ fn udp_header(micros: Int, length: u32) -> List<u8> {
   Header { time: Moment.from_seconds(1_700_000_000) + micros * 1us, key, length }.encode()
 }
 
+// Its IP version is 5.
+fn bad_header(micros: Int) -> List<u8> {
+  var bytes = tcp_header(micros, 100)
+  bytes[44] = 5
+  bytes
+}
+
 // The line for a record of `tcp_header`s. `counts` is its packets, bytes and reason.
 fn tcp_line(first: Int, last: Int, counts: Str) -> Text {
   "{time_after(first)},{time_after(last)},10.0.0.1,30000,10.0.0.2,80,6,{counts}\n"
+}
+
+fn udp_line(micros: Int, counts: Str) -> Text {
+  "{time_after(micros)},{time_after(micros)},10.0.0.3,30001,10.0.0.4,53,17,{counts}\n"
 }
 
 fn time_after(micros: Int) -> Text { "2023-11-14T22:13:20.{micros.zero_pad(6)}Z" }
@@ -317,6 +328,65 @@ test "no record is made up from a file that has lost bytes" with scenarios {
     expect run_command("in") == expected
     expect run_command("-", input: contents) == expected
   })
+}
+
+// Runs the command on a file, and then on standard input. `message` is a part of standard error.
+fn expect_run(options: Str, contents: [u8], exit_code: Int, lines: [Text], message: Str) {
+  with_file(contents, () => {
+    outcome = run_command("in {options}")
+    expect outcome.exit_code == exit_code and outcome.stderr.contains(message)
+    expect outcome.stdout == report.column_names + lines.join("")
+    expect run_command("- {options}", input: contents) == outcome
+  })
+}
+
+test "a valid header between two rejected ones keeps the run going" with scenarios {
+  contents = concat([
+    tcp_header(32, 60),
+    bad_header(65_536),
+    tcp_header(131_104, 1400),
+    bad_header(196_608),
+    udp_header(262_176, 80),
+  ])
+  lines = [tcp_line(32, 131_104, "2,1460,end"), udp_line(262_176, "1,80,end")]
+  expect_run("", contents, 1, lines, "rejected=2")
+}
+
+fn file_with_zeros() -> List<u8> {
+  zeros = List.filled(3 * header.size, u8(0))
+  concat([tcp_header(32, 60), udp_header(65_568, 80), zeros, tcp_header(327_712, 1400)])
+}
+
+test "a third rejected header isn't counted, and nor is a valid one after it" with scenarios {
+  lines = [tcp_line(32, 32, "1,60,end"), udp_line(65_568, "1,80,end")]
+  expect_run("", file_with_zeros(), 3, lines, "rejected=2")
+}
+
+test "a last header that is cut short stops the run only after a rejected one" with scenarios {
+  (first, last) = (tcp_header(32, 60), tcp_header(131_104, 40))
+  after_valid = concat([first, tcp_header(65_568, 1400), last[..20]])
+  expect_run("", after_valid, 1, [tcp_line(32, 65_568, "2,1460,end")], "rejected=1")
+
+  after_rejected = concat([first, bad_header(65_536), last[..20]])
+  expect_run("", after_rejected, 3, [tcp_line(32, 32, "1,60,end")], "stopped at byte 50,")
+}
+
+test "a file of text is stopped at its start" with scenarios {
+  text = "This is a page of text, and not a file of packet headers.\n".repeat(4)
+  expect_run("", text, 3, [], "stopped at byte 0,")
+}
+
+test "a packet after the stop evicts nothing" with scenarios {
+  contents = concat([
+    tcp_header(32, 60),
+    bad_header(65_536),
+    udp_header(131_104, 80),
+    bad_header(196_608),
+    bad_header(262_144),
+    tcp_header(327_712, 1400),
+  ])
+  lines = [tcp_line(32, 32, "1,60,evicted"), udp_line(131_104, "1,80,end")]
+  expect_run("--table-size 1", contents, 3, lines, "stopped at byte 150,")
 }
 
 type Damage = lose | insert(u8) | overwrite(u8)

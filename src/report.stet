@@ -130,12 +130,14 @@ spec fn reads_as_address(field: [u8], bytes: [u8]) -> Bool {
 pub data Traffic { packets: Int = 0, bytes: i128 = 0 }
 
 // `in_file` is added up from the headers and `in_records` from the records, so that a user can see
-// that they agree. `packets` and `records` are all that has been added to them.
+// that they agree. `packets` and `records` are all that has been added to them. If two rejected
+// headers in a row stopped the run, `stopped_at` is the offset of the first.
 pub type Totals {
   pub readonly in_file: Traffic = Traffic {},
   pub readonly in_records: Traffic = Traffic {},
   records_by_reason: Map<Reason, Int> = Map(),
   pub rejected_headers: Int = 0,
+  pub stopped_at: Int? = none,
   pub readonly packets: ProofOnly<List<Header>> = proof_only([]),
   pub readonly records: ProofOnly<List<Record>> = proof_only([]),
 }
@@ -160,6 +162,7 @@ pub proof fn Totals.agree(self) {
 
 pub fn Totals.new() -> Totals {
   claim result.packets == [] and result.records == [] and result.rejected_headers == 0
+  claim result.stopped_at is none
 
   Totals {}
 }

@@ -33,6 +33,20 @@ head -c 49 in > short
 expect_exit 1 "$PROGRAM" short
 expect_text err 'the file ends partway through it'
 
+# Two rejected headers stop the run, even if they come apart and the pipe's writer stays.
+head -c 50 /dev/zero > zeros
+cat in zeros zeros in > damaged
+mkfifo pipe
+for input in - pipe; do
+  { cat in zeros; sleep 0.2; cat zeros; exec sleep 60; } > pipe &
+  writer=$!
+  expect_exit 3 timeout 30 "$PROGRAM" "$input" < pipe
+  kill "$writer"
+  wait "$writer" 2> /dev/null || true
+  diff expected out
+  expect_text err 'flowmeter: stopped at byte 50, after two rejected headers in a row'
+done
+
 # The table has 65,536 slots by default, so one flow more evicts one.
 python3 -c 'import struct, sys
 for source in range(65537):
@@ -51,6 +65,11 @@ if [ -w /dev/full ]; then
   # The totals are output too, though they go to standard error.
   expect_exit 2 sh -c '"$PROGRAM" in 2> /dev/full'
   expect_exit 2 sh -c '"$PROGRAM" short 2> /dev/full'
+
+  # A failure to write outranks a stop.
+  expect_exit 2 sh -c '"$PROGRAM" damaged > /dev/full'
+  expect_exit 2 sh -c '"$PROGRAM" damaged 2> /dev/full'
+  diff expected out
 
   # With no headers to read, only the last flush can notice.
   expect_exit 2 sh -c '"$PROGRAM" - < /dev/null > /dev/full'
