@@ -18,7 +18,7 @@
 5. When a slot is needed, the least recently seen flow goes first.
 6. A header is decoded whole or rejected whole.
 7. An address that is read from a header and written back gives the same bytes.
-8. Nothing that comes after two rejected headers in a row reaches a record or the totals, and such a run never exits with 0 or 1.
+8. Without `--keep-going`, nothing that comes after two rejected headers in a row reaches a record or the totals, and such a run never exits with 0 or 1.
 9. Nothing else in a file stops the run: a rejected header with no other next to it costs only itself.
 
 ## Other rules

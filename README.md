@@ -6,7 +6,7 @@ Builds flow records from a file of packet headers, in a flow table of fixed size
 
 Build it with `stet release -o out/flowmeter`.
 
-    out/flowmeter [--table-size 65536] [--idle-timeout 15s] [--active-timeout 30m] FILE
+    out/flowmeter [--table-size 65536] [--idle-timeout 15s] [--active-timeout 30m] [--keep-going] FILE
 
 Those are the defaults. A FILE of `-` is standard input. Records go to standard output as CSV, and totals to standard error. This meters three packets that Python makes up:
 
@@ -61,13 +61,15 @@ A header is rejected if it is cut short, has another IP version, has an IPv4 add
 
 Nothing after them is metered, reported or counted, and the run doesn't wait for the rest of a pipe. The open flows are written as `end`. The totals cover the input up to the stop, with both headers in `rejected`.
 
+`--keep-going` turns the stop off, so every rejected header is reported and skipped, and the exit code is 1. It's for a file whose damage moved nothing, such as a block of zeros. **If the file has lost or gained bytes, it can make up records.** All the later headers are then read from the wrong place, and those that pass as valid give false addresses, times and byte counts, often huge ones. They go into the totals, and can end real flows as `idle`.
+
 ## What's proved
 
 These hold for every input and every choice of options. The proofs trust what std claims of its own functions, and assume that the file doesn't change while it's read.
 
 Of a run that finishes:
 
-- It stops at the first two rejected headers in a row, or else reads the whole input. The lines below are about the input up to that stop.
+- It stops at the first two rejected headers in a row. If there are none, or with `--keep-going`, it reads the whole input. The lines below are about the input up to that stop.
 - Each header is read once, and is counted in the `file` totals as a packet or as rejected.
 - The output is the column names and a line for each record, and all of it has been flushed.
 - Each packet is in exactly one printed record, of its own flow. A record's packets and bytes are those of its packets, and its `first` and `last` are their earliest and latest times.
@@ -76,7 +78,7 @@ Of a run that finishes:
 
 Of every run:
 
-- After two rejected headers in a row, it doesn't ask for another header.
+- Without `--keep-going`, after two rejected headers in a row, it doesn't ask for another header.
 - The meter uses the table size and the timeouts of the command line, and the table never holds more flows than `--table-size`.
 - No record spans longer than the active timeout, even if packets are out of order.
 - A flow is ended only if the reason in its record is true. For `evicted`, that means that the table was full and the packet's key wasn't in it. For `idle`, it goes by the time of the packet in hand, so one wrong timestamp can end flows that are still busy.

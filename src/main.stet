@@ -19,6 +19,7 @@ data Options {
   table_size: Capacity = 65_536,  // hold at most N flows at once
   idle_timeout: Timeout = 15s,    // end a flow that has no packets for longer than this
   active_timeout: Timeout = 30m,  // let no record span longer than this
+  keep_going: Bool,               // don't stop at two rejected headers in a row
 }
 
 Options is cli.Cli { file as "FILE" }
@@ -35,6 +36,11 @@ claim before Meter.count(counting, _) {
   last cli.read<Options>(_, _, _, _, _) returned options and follows(counting, options)
 }
 
+// Only the command line can turn off the stop.
+claim before meter_input(_, used) {
+  last cli.read<Options>(_, _, _, _, _) returned options and used.keep_going == options.keep_going
+}
+
 spec fn follows(flow_meter: Meter, options: Options) -> Bool {
   flow_meter.flows.capacity == options.table_size
     and flow_meter.timeouts.idle == options.idle_timeout
@@ -42,7 +48,8 @@ spec fn follows(flow_meter: Meter, options: Options) -> Bool {
 }
 
 // Meters the input, to its end or until two headers in a row are rejected. That's the sign that
-// bytes were lost, and nothing in a file says where its headers begin again.
+// bytes were lost, and nothing in a file says where its headers begin again. With `keep_going`, it
+// always reads to the end.
 //
 // It holds only the table in memory, so the input can be any size.
 fn meter_input(edit input: io.Reader, options: Options) -> Totals {
@@ -57,7 +64,7 @@ fn meter_input(edit input: io.Reader, options: Options) -> Totals {
   claim every file: List<u8> {
     if succeeds and io.holds(input.name, file) {
       metered = up_to_stop(file, result.stopped_at)
-      is_right_stop(file, result.stopped_at)
+      is_right_stop(file, result.stopped_at, options)
         and result.describes(metered)
         and meter.covers(result.records, header.packets_in(metered))
         and meter.adds_up(result.records, header.packets_in(metered))
@@ -66,7 +73,7 @@ fn meter_input(edit input: io.Reader, options: Options) -> Totals {
 
   // After two rejected headers in a row, it doesn't take or wait for any more of the input.
   claim before io.Reader.fill(reader, _) {
-    every file: List<u8> {
+    options.keep_going or every file: List<u8> {
       if io.holds(reader.name, file) { header.is_sound_before(file, reader.position()) }
     }
   }
@@ -120,7 +127,7 @@ fn meter_input(edit input: io.Reader, options: Options) -> Totals {
     invariant every file: List<u8> {
       if io.holds(input.name, file) {
         has_read(file, input.position(), flow_meter.packets, totals.rejected_headers)
-          and header.is_sound_before(file, input.position())
+          and (options.keep_going or header.is_sound_before(file, input.position()))
           and (input.position() == file.size
             or just_rejected == rejected_before(file, input.position()))
       }
@@ -138,7 +145,7 @@ fn meter_input(edit input: io.Reader, options: Options) -> Totals {
       write_records(flow_meter.count(packet), edit totals)
     } else {
       totals.rejected_headers += 1
-      if just_rejected is some(first) {
+      if just_rejected is some(first) and not options.keep_going {
         totals.stopped_at = first
         report_stop(first)
         break
@@ -185,8 +192,9 @@ spec fn rejected_before(file: [u8], position: Int) -> Int? {
 }
 
 // True if `stop` is the offset of the file's first two rejected headers in a row, or none if it has
-// no such two.
-spec fn is_right_stop(file: [u8], stop: Int?) -> Bool {
+// no such two or the user chose to keep going.
+spec fn is_right_stop(file: [u8], stop: Int?, options: Options) -> Bool {
+  if options.keep_going { return stop is none }
   at = stop else return header.is_sound_before(file, file.size)
   header.rejects_two_at(file, at) and header.is_sound_before(file, at + header.size)
 }

@@ -362,6 +362,11 @@ test "a third rejected header isn't counted, and nor is a valid one after it" wi
   expect_run("", file_with_zeros(), 3, lines, "rejected=2")
 }
 
+test "--keep-going meters what comes after a block of zeros" with scenarios {
+  lines = [udp_line(65_568, "1,80,end"), tcp_line(32, 327_712, "2,1460,end")]
+  expect_run("--keep-going", file_with_zeros(), 1, lines, "rejected=3")
+}
+
 test "a last header that is cut short stops the run only after a rejected one" with scenarios {
   (first, last) = (tcp_header(32, 60), tcp_header(131_104, 40))
   after_valid = concat([first, tcp_header(65_568, 1400), last[..20]])
@@ -417,18 +422,19 @@ fn is_rejected(piece: [u8]) -> Bool {
   false
 }
 
-test "a damaged file gives the records of its valid headers, up to two rejected in a row" (
+test "a damaged file gives the records of its valid headers, up to any stop" (
   damages: List<(Damage, u16, DamagedBytes)>,
+  keep_going: Bool,
 ) with scenarios {
   contents = damaged_file(damages)
   pieces = contents.chunks(header.size).list()
   verdicts = pieces.map(piece => if is_rejected(piece) { "x" } else { "." }).join("")
-  stop = verdicts.find_bytes("xx")
+  stop = if keep_going { none } else { verdicts.find_bytes("xx") }
   metered = if stop is some(at) { pieces[..at + 2] } else { pieces[..] }
   valid = metered.filter(piece => not is_rejected(piece))
   rejected = metered.size - valid.size
   with_file(contents, () => {
-    outcome = run_command("in")
+    outcome = run_command(if keep_going { "--keep-going in" } else { "in" })
     undamaged = run_command("-", input: valid.flat_map(piece => copy piece))
     expect outcome.stdout == undamaged.stdout
     expect outcome.exit_code == if stop is not none { 3 } else if rejected > 0 { 1 } else { 0 }
