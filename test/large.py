@@ -3,7 +3,7 @@
 
 The file is written here from the documented layout, so this also checks the program's reading of
 it. It mixes IPv4 with IPv6 and busy flows with brief ones, and some packets are out of order.
-A few headers are damaged, and the last is cut short.
+A few headers are damaged, though never two in a row, and the last is cut short.
 The order of the records and their reasons are compared with a model of the rules in NOTES.md.
 """
 import collections
@@ -136,6 +136,18 @@ assert run.stderr.splitlines() == [
 
 # A pipe delivers the same file in other pieces.
 with open("in", "rb") as file:
-    command = [os.environ["PROGRAM"], "-", *options]
-    piped = subprocess.run(command, input=file.read(), capture_output=True)
+    contents = file.read()
+command = [os.environ["PROGRAM"], "-", *options]
+piped = subprocess.run(command, input=contents, capture_output=True)
 assert (piped.returncode, piped.stdout.decode(), piped.stderr.decode()) == (1, run.stdout, run.stderr)
+
+# Here the whole headers are followed by a copy of the file that has lost its first byte. None of
+# that copy may reach the records or the totals.
+stopped = subprocess.run(command, input=contents[: rejected[-1]] + contents[1:], capture_output=True)
+assert (stopped.returncode, stopped.stdout.decode()) == (3, run.stdout), stopped.stderr
+assert stopped.stderr.decode().splitlines()[len(rejected) - 1 :] == [
+    *(f"{REJECTION} {rejected[-1] + at}: its time is after the year 9999" for at in (0, LAYOUT.size)),
+    f"flowmeter: stopped at byte {rejected[-1]}, after two rejected headers in a row",
+    f"file:    packets={PACKETS} bytes={file_bytes} rejected={len(rejected) + 1}",
+    *run.stderr.splitlines()[-2:],
+], stopped.stderr
