@@ -63,6 +63,15 @@ Nothing after them is metered, reported or counted, and the run doesn't wait for
 
 `--keep-going` turns the stop off, so every rejected header is reported and skipped, and the exit code is 1. It's for a file whose damage moved nothing, such as a block of zeros. **If the file has lost or gained bytes, it can make up records.** All the later headers are then read from the wrong place, and those that pass as valid give false addresses, times and byte counts, often huge ones. They go into the totals, and can end real flows as `idle`.
 
+## Limits
+
+- **Some damage passes as valid.** A header has no checksum, so one that is half one packet and half another, or has a changed byte in its time, addresses or length, can be metered as a real packet. Its record may have false addresses or a huge byte count. That can happen to the header where bytes were lost, just before a stop, and to any misplaced header that passes before two in a row have been rejected. If the bytes that were lost are a multiple of 50, the later headers stay in place, so the run isn't stopped and may exit with 0.
+- **Timestamps may go backward,** and no header is rejected for a jump in time. One from far in the future looks like a long silence, so it may end every open flow as `idle`.
+- **A file should come from one clock.** Merging probes whose clocks differ may split flows into more records, though each packet is still counted once.
+- **A file is read up to the size that it had when it was opened.** Packets that are added later are left out, with no warning.
+- **Ctrl-C and SIGTERM end the run at once,** with no totals and no records for the open flows. To get those from a live pipe, end its writer.
+- **The active timeout waits for the flow's next packet.** If none comes, the flow keeps its slot until it ends for one of the other reasons.
+
 ## What's proved
 
 These hold for every input and every choice of options. The proofs trust what std claims of its own functions, and assume that the file doesn't change while it's read.
@@ -79,7 +88,7 @@ Of a run that finishes:
 Of every run:
 
 - Without `--keep-going`, after two rejected headers in a row, it doesn't ask for another header.
-- The meter uses the table size and the timeouts of the command line, and the table never holds more flows than `--table-size`.
+- The meter uses the table size, the timeouts and the `--keep-going` of the command line, and the table never holds more flows than `--table-size`.
 - No record spans longer than the active timeout, even if packets are out of order.
 - A flow is ended only if the reason in its record is true. For `evicted`, that means that the table was full and the packet's key wasn't in it. For `idle`, it goes by the time of the packet in hand, so one wrong timestamp can end flows that are still busy.
 - A packet never joins a flow that it's more than the idle timeout away from.
@@ -101,6 +110,7 @@ Counters are checked for overflow, which would take 2^63 packets.
 ## What's only tested
 
 - That the order check never fires, and the order in which idle flows and the final flush are written. The whole command is compared with simple models, on packets in order of time and out of it, and on a file of 300,000 packets.
+- That a stopped run exits while its pipe is still open.
 - The options' names and defaults, opening FILE, and the exit code for a wrong command line.
 - The names of the columns.
 - The text on standard error, including the reports of rejected headers and of the stop, and the counts of records and of reasons.
