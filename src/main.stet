@@ -103,6 +103,13 @@ fn meter_input(edit input: io.Reader, options: Options) -> Totals {
     last io.Reader.fill(_, header.size) returned 0 or report_stop called
   }
 
+  // It never stops without cause, even in a run that goes on to fail.
+  claim before report_stop(at) {
+    every file: List<u8> {
+      if io.holds(old input.name, file) { is_right_stop(file, at, options) }
+    }
+  }
+
   // A stop is reported, with its offset, and a run that goes on reports none.
   claim if succeeds {
     if result.stopped_at is some(at) { report_stop(at) called } else { report_stop never called }
