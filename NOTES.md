@@ -9,7 +9,7 @@ There are none.
 1. Every packet's bytes are counted in exactly one record, of its own flow, so the records' byte total equals the file's. If the run is stopped, that goes for the packets before the stop.
 2. No record covers a span longer than the active timeout.
 3. The table never holds more flows than its size.
-4. A flow is never cut short without cause: it went idle, it ran too long, its slot was needed, or the file ended or the run was stopped.
+4. A flow is never cut short without cause: it went idle, it ran too long, its slot was needed, the file ended, or the run was stopped.
 5. When a slot is needed, the least recently seen flow goes first.
 6. A header is decoded whole or rejected whole.
 7. An address that is read from a header and written back gives the same bytes.

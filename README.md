@@ -65,7 +65,7 @@ Nothing after them is metered, reported or counted, and the run doesn't wait for
 
 ## Limits
 
-- **Some damage passes as valid.** A header has no checksum, so one that is half one packet and half another, or has a changed byte in its time, addresses or length, can be metered as a real packet. Its record may have false addresses or a huge byte count. That can happen to the header where bytes were lost, just before a stop, and to any misplaced header that passes before two in a row have been rejected. If the bytes that were lost are a multiple of 50, the later headers stay in place, so the run isn't stopped and may exit with 0.
+- **Some damage passes as valid.** A header has no checksum, so one that is half one packet and half another, or has a changed byte in its time, addresses or length, can be metered as a real packet. Its record may have false addresses or a huge byte count. That can happen to the header where bytes were lost, just before a stop, and to any misplaced header that passes before two in a row have been rejected. If the bytes that were lost are a multiple of 50, the later headers stay in place, so the run isn't stopped and may exit with 0. Nor is it stopped by a loss so near the end that only one header is rejected.
 - **Timestamps may go backward,** and no header is rejected for a jump in time. One from far in the future looks like a long silence, so it may end every open flow as `idle`.
 - **A file should come from one clock.** Merging probes whose clocks differ may split flows into more records, though each packet is still counted once.
 - **A file is read up to the size that it had when it was opened.** Packets that are added later are left out, with no warning.
