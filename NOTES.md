@@ -6,24 +6,33 @@ There are none.
 
 ## Rules that must always hold
 
-1. Every packet's bytes are counted in exactly one record, of its own flow, so the records' byte total equals the file's. If the run is stopped, that goes for the packets before the stop.
-2. No record covers a span longer than the active timeout.
-3. The table never holds more flows than its size.
-4. A flow is never cut short without cause: it went idle, it ran too long, its slot was needed, the file ended, or the run was stopped.
+1. Every packet's bytes are counted in exactly one record, of its own flow, which a later run writes if the flow is kept in STATE. So in a run that finishes, `carried` plus `file` equals `records` plus `kept`, in packets and in bytes. If a file is stopped, that goes for its packets before the stop.
+2. No record covers a span longer than the active timeout, even if its flow was carried.
+3. The table never holds more flows than its size, carried ones included.
+4. A flow is never cut short without cause: it went idle, it ran too long, its slot was needed, a file was stopped, or the last file ended in a run that keeps no flows.
 5. When a slot is needed, the least recently seen flow goes first.
 6. A header is decoded whole or rejected whole.
 7. An address that is read from a header and written back gives the same bytes.
-8. Without `--keep-going`, nothing that comes after two rejected headers in a row reaches a record or the totals, and such a run never exits with 0 or 1.
-9. Nothing else in a file stops the run: a rejected header with no other next to it costs only itself.
+8. Without `--keep-going`, nothing that comes after two rejected headers in a row in the same file reaches a record or the totals, and such a run never exits with 0 or 1.
+9. Nothing else stops a file: a rejected header with no other next to it in its file costs only itself.
+10. However the same files, in the same order, are shared among runs on one new STATE, the last with `--finish`, the records and their order are those of one run on them all. If no header is rejected, they're also those of the files joined into one.
+11. A run that exits with 0, 1 or 3 has saved STATE, and one that fails or is refused never changes it. A killed run leaves the old STATE or the new one, whole, and the new one only if all its records were written.
+12. No run changes a FILE.
+13. STATE holds nothing of ended flows.
 
 ## Other rules
 
 - The two directions of a conversation are two flows. An IPv4 address and its IPv4-mapped IPv6 form are different addresses.
 - A gap of exactly the idle timeout, or a span of exactly the active timeout, doesn't end a flow. A timeout may be 0s. If a packet is past both, the reason is `idle`.
 - Time passes only with the packets' timestamps. Idle flows are ended before each packet is counted, so they free their slots before anything is evicted, unless they are waiting (see below).
-- "Least recently seen" goes by position in the file, and not by timestamp. The final flush is written in that order too, and so are idle flows, except that those behind a flow from the future go by their last times.
+- "Least recently seen" goes by position in the files, earlier runs' included, and not by timestamp. The final flush is written in that order too, and so are idle flows, except that those behind a flow from the future go by their last times.
 - A packet that is earlier than its flow joins it, unless it is more than the idle timeout before the flow's first packet, or the span would exceed the active timeout. Then the flow ends, and the packet starts a new one. Other flows are never ended for being later than a packet.
-- The flow of a packet from far in the future stays until it's evicted, time catches up or the file ends, but keeps no other from going idle. The same goes for the flows that are open when the clock is set back.
+- The flow of a packet from far in the future stays until it's evicted, time catches up or the table is flushed, but keeps no other from going idle. The same goes for the flows that are open when the clock is set back.
 - If time goes backward, an idle flow waits for as long as the least recently seen flow is live, meaning that its last time is within the idle timeout before the packet in hand. That keeps traffic that comes steadily late from being cut short. A waiting flow keeps its slot. It still ends as `idle` on its own next packet, but may otherwise be written as `evicted` or `end`.
 - A packet of length 0 counts as a packet.
 - If reading or writing fails, the run stops without flushing the table or printing totals. A file that gets shorter while it's read is such a failure, and is reported as busy. If the report of a rejected header or of the stop can't be written, the records still are, and the exit code is 2 only if the totals are lost too.
+- The column names are written once the first FILE is open, so a run that can't open it prints nothing on standard output.
+- A run whose totals are lost exits with 2, so it mustn't have changed STATE. The totals are therefore printed once the new STATE is on disk, just before it takes the old one's place. If that last step fails, the run has printed totals and still exits with 2.
+- Once the new STATE has taken the old one's place, the run can't fail. If its folder then can't be synced, the run warns that a power cut could bring back the old one.
+- A STATE that is also one of the run's FILEs, or its standard input, is refused.
+- `--finish` leaves a STATE with no flows, and doesn't remove it. STATE doesn't remember `--keep-going`.
