@@ -1,4 +1,4 @@
-// flowmeter FILE
+// flowmeter FILE...
 //
 // Reads packet headers, writes flow records to standard output and the totals to standard error.
 import cli
@@ -7,38 +7,42 @@ import system
 import ./flow_table { Capacity, Timeout }
 import ./header
 import ./meter { Meter, Record, Timeouts }
-import ./report { Totals }
+import ./report { FileTotals, Totals }
 
 const exit_rejected_headers: u8 = 1
 const exit_io_error: u8 = 2
 const exit_stopped: u8 = 3
 
-// Builds flow records from a file of packet headers, or from standard input if FILE is -.
+// Builds flow records from files of packet headers, or from standard input if FILE is -.
 data Options {
-  file: cli.FileOrDash,
+  files: Files,
   table_size: Capacity = 65_536,  // hold at most N flows at once
   idle_timeout: Timeout = 15s,    // end a flow that has no packets for longer than this
   active_timeout: Timeout = 30m,  // let no record span longer than this
   keep_going: Bool,               // don't stop at two rejected headers in a row
 }
 
-Options is cli.Cli { file as "FILE" }
+Options is cli.Cli { files as "FILE" }
+
+type Files = List<cli.FileOrDash>
+  where it.size > 0,
+    it.size <= 1 or it.all(file => file.file() is not none), "can be - only if it's the only one"
 
 // Nothing writes to the input. That would make `io.holds` false, and the claims that use it empty.
 claim never uses files except [files.read]
 
-// Apart from help with the command line, all the output comes from one call of `meter_input`.
-claim never uses Stdout except [cli.read, cli.report, meter_input]
-claim before meter_input(_, _) { meter_input never called }
+// Apart from help with the command line, all the output comes from one call of `meter_files`.
+claim never uses Stdout except [cli.read, cli.report, meter_files]
+claim before meter_files(_, _) { meter_files never called }
 
 // Every packet goes to a meter that has the table size and the timeouts of the command line.
 claim before Meter.count(counting, _) {
   last cli.read<Options>(_, _, _, _, _) returned options and follows(counting, options)
 }
 
-// Only the command line can turn off the stop.
-claim before meter_input(_, used) {
-  last cli.read<Options>(_, _, _, _, _) returned options and used.keep_going == options.keep_going
+// Only the command line can choose the files, or turn off the stop.
+claim before meter_files(used, _) {
+  last cli.read<Options>(_, _, _, _, _) returned options and identical(used, options)
 }
 
 spec fn follows(flow_meter: Meter, options: Options) -> Bool {
@@ -47,38 +51,30 @@ spec fn follows(flow_meter: Meter, options: Options) -> Bool {
     and flow_meter.timeouts.active == options.active_timeout
 }
 
-// Meters the input, to its end or until two headers in a row are rejected. That's the sign that
-// bytes were lost, and nothing in a file says where its headers begin again. With `keep_going`, it
-// always reads to the end.
+// Meters each file in its turn, and then writes the flows that are left.
 //
-// It holds only the table in memory, so the input can be any size.
-fn meter_input(edit input: io.Reader, options: Options) -> Totals {
-  proved require input.position() == 0 and input.end == system.no_limit
+// It holds only the table in memory, so the files can be any size.
+fn meter_files(options: Options, take flow_meter: Meter) -> Totals {
+  proved require follows(flow_meter, options)
+  proved require flow_meter.packets == [] and flow_meter.records == []
 
   // It prints the column names and a line for each of `result.records`, and nothing else.
   claim if succeeds { io.printed() == report.csv(result.records) }
 
-  // It stops at the first two rejected headers in a row, and only there. Each header up to the stop
-  // is counted once, as a packet or as rejected. Each packet is in exactly one of the printed
-  // records, and each key's records add up to its packets.
-  claim every file: List<u8> {
-    if succeeds and io.holds(input.name, file) {
-      metered = up_to_stop(file, result.stopped_at)
-      is_right_stop(file, result.stopped_at, options)
-        and result.describes(metered)
-        and meter.covers(result.records, header.packets_in(metered))
-        and meter.adds_up(result.records, header.packets_in(metered))
-    }
+  // Each file is read once, in the order given, and counted up to its stop.
+  claim if succeeds {
+    result.files.size == options.files.size and has_metered(result.files, options)
   }
 
-  // After two rejected headers in a row, it doesn't take or wait for any more of the input.
-  claim before io.Reader.fill(reader, _) {
-    options.keep_going or every file: List<u8> {
-      if io.holds(reader.name, file) { header.is_sound_before(file, reader.position()) }
-    }
+  // Each packet is in exactly one of the printed records, and each key's records add up to its
+  // packets.
+  claim if succeeds {
+    result.packets == result.files.flat_map(file => file.packets)
+      and meter.covers(result.records, result.packets)
+      and meter.adds_up(result.records, result.packets)
   }
 
-  // The records add up to the file.
+  // The records add up to the files.
   claim if succeeds { result.in_records == result.in_file } by { result.agree() }
 
   // The table never holds more flows than the user allowed.
@@ -98,63 +94,139 @@ fn meter_input(edit input: io.Reader, options: Options) -> Totals {
     every record in result.records { meter.lasts_at_most(record.flow, options.active_timeout) }
   }
 
-  // The table is flushed only at the end of the input, or at the stop.
+  // The table is flushed only after the last file or at a stop, and no flow outlasts a stop.
   claim before Meter.flush(_) {
-    last io.Reader.fill(_, header.size) returned 0 or report_stop called
+    meter_input.calls.size == options.files.size or has_just_stopped()
   }
 
-  // It never stops without cause, even in a run that goes on to fail.
-  claim before report_stop(at) {
-    every file: List<u8> {
-      if io.holds(old input.name, file) { is_right_stop(file, at, options) }
-    }
+  claim before meter_input(flow_meter: next) {
+    if has_just_stopped() { next.flows.flows().size == 0 }
   }
 
-  // A stop is reported, with its offset, and a run that goes on reports none.
-  claim if succeeds {
-    if result.stopped_at is some(at) { report_stop(at) called } else { report_stop never called }
-  }
-
-  // It stops at a failure to read or write, and doesn't flush the table.
-  claim before Meter.flush(_) { io.Reader.fill never failed and flush_output never failed }
-  claim if succeeds { io.Reader.fill never failed and flush_output never failed }
+  // It stops at a failure to open, read or write, and doesn't flush the table.
+  claim before Meter.flush(_) { io.reader_or_stdin never failed and has_never_failed() }
+  claim if succeeds { io.reader_or_stdin never failed and has_never_failed() }
 
   // A run that finishes has lost no output.
   claim if succeeds {
     after Stdout.write returned _ { Stdout.flush returned :done }
   }
 
-  timeouts = Timeouts { idle: options.idle_timeout, active: options.active_timeout }
-  var flow_meter = Meter.new(options.table_size, timeouts), totals = Totals.new()
-  var just_rejected: Int? = none  // The offset of the previous header, if it was rejected.
-  Stdout.write(report.column_names)
-  while input.fill(header.size) > 0 {
+  var totals = Totals.new()
+  for at, file in options.files {
     invariant follows(flow_meter, options)
-    invariant input.name == old input.name and input.end == system.no_limit
+    invariant totals.files.size == at and has_metered(totals.files, options)
+    invariant if flow_meter.flows.has_oldest_first() { has_ended_the_right_flows() }
+    invariant totals.packets == flow_meter.packets and totals.records == flow_meter.records
+    invariant io.printed() == if at == 0 { [] } else { report.csv(totals.records) }
+
+    var input = io.reader_or_stdin(file.path())
+    if at == 0 { Stdout.write(report.column_names) }
+    prefix = if options.files.size > 1 { "flowmeter: {file.text()}" } else { "flowmeter" }
+    metered = meter_input(edit input, prefix, options, edit flow_meter, edit totals)
+    if metered.stopped_at is not none { write_records(flow_meter.flush(), edit totals) }
+    totals.files.push(metered)
+  }
+
+  write_records(flow_meter.flush(), edit totals)
+  flush_output()
+  totals
+}
+
+// Meters one file, to its end or until two headers in a row are rejected. That's the sign that
+// bytes were lost, and nothing in a file says where its headers begin again. With `keep_going`, it
+// always reads to the end. Its reports begin with `prefix`.
+fn meter_input(
+  edit input: io.Reader,
+  prefix: Str,
+  options: Options,
+  edit flow_meter: Meter,
+  edit totals: Totals,
+) -> FileTotals {
+  proved require input.position() == 0 and input.end == system.no_limit
+  proved require follows(flow_meter, options)
+  proved require totals.packets == flow_meter.packets and totals.records == flow_meter.records
+
+  claim follows(flow_meter, options) and totals.files == old totals.files
+
+  // It prints a line for each record that it adds, and nothing else.
+  claim if succeeds { has_printed(old totals.records, totals.records) }
+
+  // It stops at the first two rejected headers in a row, and only there. Each header up to the stop
+  // is counted once, as a packet or as rejected.
+  claim if succeeds {
+    result.name == old input.name and is_right_for_file(result, options)
+  }
+
+  claim if succeeds {
+    totals.packets == old totals.packets + result.packets
+      and totals.packets == flow_meter.packets
+      and totals.records == flow_meter.records
+  }
+
+  // After two rejected headers in a row, it doesn't take or wait for any more of the input.
+  claim before io.Reader.fill(reader, _) {
+    options.keep_going or every file: List<u8> {
+      if io.holds(reader.name, file) { header.is_sound_before(file, reader.position()) }
+    }
+  }
+
+  claim if flow_meter.flows.has_oldest_first() {
+    (old flow_meter).flows.has_oldest_first() and has_ended_the_right_flows()
+  }
+
+  // It never stops without cause, even in a run that goes on to fail.
+  claim before report_stop(_, at) {
+    every file: List<u8> {
+      if io.holds(old input.name, file) { is_right_stop(file, at, options) }
+    }
+  }
+
+  // A stop is reported, with its offset. Otherwise it reads to the end, and reports none.
+  claim if succeeds {
+    if result.stopped_at is some(at) {
+      report_stop(offset: at) called
+    } else {
+      report_stop never called and last io.Reader.fill(_, header.size) returned 0
+    }
+  }
+
+  claim if succeeds { has_never_failed() }
+
+  var metered = FileTotals { name: input.name }
+  var just_rejected: Int? = none  // The offset of the previous header, if it was rejected.
+  while input.fill(header.size) > 0 {
+    invariant follows(flow_meter, options) and totals.files == old totals.files
+    invariant input.name == old input.name == metered.name and input.end == system.no_limit
     invariant every file: List<u8> {
       if io.holds(input.name, file) {
-        has_read(file, input.position(), flow_meter.packets, totals.rejected_headers)
+        has_read(file, input.position(), metered.packets, metered.rejected_headers)
           and (options.keep_going or header.is_sound_before(file, input.position()))
           and (input.position() == file.size
             or just_rejected == rejected_before(file, input.position()))
       }
     }
 
-    invariant totals.stopped_at is none and report_stop never called
-    invariant if flow_meter.flows.has_oldest_first() { has_ended_the_right_flows() }
+    invariant metered.stopped_at is none and report_stop never called
+    invariant if flow_meter.flows.has_oldest_first() {
+      (old flow_meter).flows.has_oldest_first() and has_ended_the_right_flows()
+    }
+
+    invariant totals.packets == old totals.packets + metered.packets
     invariant totals.packets == flow_meter.packets and totals.records == flow_meter.records
-    invariant io.printed() == report.csv(totals.records)
+    invariant has_printed(old totals.records, totals.records)
 
     offset = input.position()
-    if read_header(edit input) is some(packet) {
+    if read_header(edit input, prefix) is some(packet) {
       just_rejected = none
+      metered.packets = proof_only(metered.packets + [packet])
       totals.add_packet(packet)
       write_records(flow_meter.count(packet), edit totals)
     } else {
-      totals.rejected_headers += 1
+      metered.rejected_headers += 1
       if just_rejected is some(first) and not options.keep_going {
-        totals.stopped_at = first
-        report_stop(first)
+        metered.stopped_at = first
+        report_stop(prefix, first)
         break
       }
 
@@ -165,9 +237,36 @@ fn meter_input(edit input: io.Reader, options: Options) -> Totals {
     if input.buffered().size < header.size { flush_output() }
   }
 
-  write_records(flow_meter.flush(), edit totals)
-  flush_output()
-  totals
+  metered
+}
+
+// True if these are the totals of the first few files of the command line.
+spec fn has_metered(files: [FileTotals], options: Options) -> Bool {
+  files.size <= options.files.size and every at in 0..files.size {
+    (if options.files[at].path() is some(path) { files[at].name == path.display() })
+      and is_right_for_file(files[at], options)
+  }
+}
+
+// True if `metered` has the right stop for its file, and counts each header up to there.
+spec fn is_right_for_file(metered: FileTotals, options: Options) -> Bool {
+  every file: List<u8> {
+    if io.holds(metered.name, file) {
+      is_right_stop(file, metered.stopped_at, options)
+        and metered.describes(up_to_stop(file, metered.stopped_at))
+    }
+  }
+}
+
+spec fn has_just_stopped() -> Bool {
+  last meter_input returned metered and metered.stopped_at is not none
+}
+
+spec fn has_never_failed() -> Bool { io.Reader.fill never failed and flush_output never failed }
+
+// True if the output so far is what the CSV of `now` has beyond that of `before`.
+spec fn has_printed(before: [Record], now: [Record]) -> Bool {
+  io.printed() is some(lines) and report.csv(now) == report.csv(before) + lines
 }
 
 // True if the table's order was right after each packet so far. `Meter.count` says more about what
@@ -230,7 +329,7 @@ fn flush_output() {
 
 // Takes the next header from the input's buffer. If it's rejected, says why and returns none.
 // Headers have a fixed size, so the next one can still be read, unless bytes were lost.
-fn read_header(edit input: io.Reader) -> header.Header? {
+fn read_header(edit input: io.Reader, prefix: Str) -> header.Header? {
   spec piece = (old input).buffered().first_items(header.size)
   claim input.position() == (old input).position() + piece.size
   claim (result is not none) == header.is_valid(piece)
@@ -239,7 +338,7 @@ fn read_header(edit input: io.Reader) -> header.Header? {
   offset = input.position()
   bytes = input.buffered().first_items(header.size)
   packet: header.Header? = header.decode(bytes) catch rejection {
-    io.print_error("flowmeter: rejected the header at byte {offset}: {rejection.message}")
+    io.print_error("{prefix}: rejected the header at byte {offset}: {rejection.message}")
     none
   }
 
@@ -247,28 +346,28 @@ fn read_header(edit input: io.Reader) -> header.Header? {
   packet
 }
 
-fn report_stop(offset: Int) {
-  io.print_error("flowmeter: stopped at byte {offset}, after two rejected headers in a row")
+fn report_stop(prefix: Str, offset: Int) {
+  io.print_error("{prefix}: stopped at byte {offset}, after two rejected headers in a row")
 }
 
 fn run(options: Options) -> Totals {
-  var input = io.reader_or_stdin(options.file.path())
-  meter_input(edit input, options)
+  timeouts = Timeouts { idle: options.idle_timeout, active: options.active_timeout }
+  meter_files(options, Meter.new(options.table_size, timeouts))
 }
 
 fn main() -> u8 {
-  // Only a run that finished prints totals. Once they're written, its exit code says whether it
-  // was stopped, or else whether any header was rejected.
+  // Only a run that finished prints totals. Once they're written, its exit code says whether any
+  // file was stopped, or else whether any header was rejected.
   claim before Totals.summary(shown) {
-    last meter_input returned totals and identical(shown, totals)
+    last meter_files returned totals and identical(shown, totals)
   }
 
-  claim every meter_input returned totals {
+  claim every meter_files returned totals {
     if last Stderr.write(_) returned :done {
-      if totals.stopped_at is not none {
+      if totals.files.any(file => file.stopped_at is not none) {
         result == 3
       } else {
-        result == if totals.rejected_headers > 0 { 1 } else { 0 }
+        result == if totals.files.any(file => file.rejected_headers > 0) { 1 } else { 0 }
       }
     } else {
       result == 2
@@ -282,6 +381,6 @@ fn main() -> u8 {
 
   // `io.print_error` wouldn't say if the totals were lost.
   if Stderr.write("{totals.summary()}\n") is :failed(_) { return exit_io_error }
-  if totals.stopped_at is not none { return exit_stopped }
-  if totals.rejected_headers > 0 { exit_rejected_headers } else { 0 }
+  if totals.files.any(file => file.stopped_at is not none) { return exit_stopped }
+  if totals.files.any(file => file.rejected_headers > 0) { exit_rejected_headers } else { 0 }
 }

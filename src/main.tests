@@ -99,7 +99,9 @@ test "a missing file is an error" with scenarios {
 test "a wrong command line is refused before anything is written" with scenarios {
   arguments = each(
     "",
-    "in in",
+    "in -",
+    "- in",
+    "- -",
     "in --table-size 0",
     "in --table-size many",
     "in --idle-timeout -1s",
@@ -449,5 +451,116 @@ test "a damaged file gives the records of its valid headers, up to any stop" (
 
     expect messages[rejected..].join("\n") + "\n"
       == stop_line + undamaged.stderr.replace("rejected=0", "rejected={rejected}")
+  })
+}
+
+// ## Several files
+
+const tick_micros = 65_536
+
+// A header from 10.0.0.`host`, this many ticks after 2023-11-14T22:13:20Z.
+fn host_header(host: u8, tick: Int, length: u32) -> List<u8> {
+  key = FlowKey {
+    ..sample_key(30_000),
+    source: U128 { low: 0x0a00_0000 + u64(host) },
+    destination: U128 { low: 0x0a00_0009 },
+    destination_port: port_of(host),
+    protocol: 6,
+  }
+
+  Header {
+    time: Moment.from_seconds(1_700_000_000) + tick * tick_micros * 1us,
+    key,
+    length,
+  }.encode()
+}
+
+fn port_of(host: u8) -> u16 {
+  if host == 2 { 53 } else { 80 }
+}
+
+// The line for a record of `host_header`s. `counts` is its packets, bytes and reason.
+fn host_line(host: u8, first: Int, last: Int, counts: Str) -> Text {
+  times = "{time_after(first * tick_micros)},{time_after(last * tick_micros)}"
+  "{times},10.0.0.{host},30000,10.0.0.9,{port_of(host)},6,{counts}\n"
+}
+
+fn version_9_header() -> List<u8> {
+  var bytes = host_header(1, 0, 40)
+  bytes[44] = 9
+  bytes
+}
+
+fn csv_of(lines: [Text]) -> Text { report.column_names + lines.join("") }
+
+test "files share their flows, but not their offsets or their rejections" with scenarios {
+  a = concat([host_header(1, 0, 60), host_header(2, 1, 80), host_header(1, 2, 1400)[..37]])
+  b = concat([version_9_header(), host_header(1, 3, 1400), host_header(3, 4, 40)])
+  scenarios.run(main, autostart: false, files: [("a.bin", a), ("b.bin", b)], () => {
+    expect run_command("a.bin b.bin") == CommandResult {
+      exit_code: 1,
+      stdout: csv_of([
+        host_line(2, 1, 1, "1,80,end"),
+        host_line(1, 0, 3, "2,1460,end"),
+        host_line(3, 4, 4, "1,40,end"),
+      ]),
+      stderr: """
+        flowmeter: a.bin: rejected the header at byte 100: the file ends partway through it
+        flowmeter: b.bin: rejected the header at byte 0: its IP version isn't 4 or 6
+        file:    packets=4 bytes=1580 rejected=2
+        records: packets=4 bytes=1580 count=3
+        reasons: idle=0 active=0 evicted=0 end=3
+
+        """,
+    }
+  })
+}
+
+test "a stop ends every open flow, but only its own file" with scenarios {
+  a = concat([host_header(1, 0, 60), host_header(2, 1, 80)])
+  b = concat([
+    host_header(1, 2, 1400),
+    version_9_header(),
+    version_9_header(),
+    host_header(2, 3, 80),
+  ])
+  c = host_header(1, 4, 40)
+  scenarios.run(main, autostart: false, files: [("a.bin", a), ("b.bin", b), ("c.bin", c)], () => {
+    expect run_command("a.bin b.bin c.bin") == CommandResult {
+      exit_code: 3,
+      stdout: csv_of([
+        host_line(2, 1, 1, "1,80,end"),
+        host_line(1, 0, 2, "2,1460,end"),
+        host_line(1, 4, 4, "1,40,end"),
+      ]),
+      stderr: """
+        flowmeter: b.bin: rejected the header at byte 50: its IP version isn't 4 or 6
+        flowmeter: b.bin: rejected the header at byte 100: its IP version isn't 4 or 6
+        flowmeter: b.bin: stopped at byte 50, after two rejected headers in a row
+        file:    packets=4 bytes=1580 rejected=2
+        records: packets=4 bytes=1580 count=3
+        reasons: idle=0 active=0 evicted=0 end=3
+
+        """,
+    }
+  })
+}
+
+test "a file that can't be opened fails the run in its turn" with scenarios {
+  with_file(concat([host_header(1, 0, 60), host_header(2, 1, 80)]), () => {
+    stderr = "flowmeter: \"x\": no such file or folder\n"
+    expect run_command("x in") == CommandResult { exit_code: 2, stderr }
+
+    stdout = csv_of([host_line(1, 0, 0, "1,60,evicted")])
+    expect run_command("in x in --table-size 1") == CommandResult { exit_code: 2, stdout, stderr }
+  })
+}
+
+test "a file that's given twice is counted twice, under each name as it was given" with scenarios {
+  with_file(concat([host_header(1, 0, 60), version_9_header()]), () => {
+    outcome = run_command("in ./in")
+    expect outcome.stdout == csv_of([host_line(1, 0, 0, "2,120,end")])
+    expect outcome.stderr.starts_with("flowmeter: in: rejected the header at byte 50")
+    expect outcome.stderr.contains("\nflowmeter: ./in: rejected the header at byte 50")
   })
 }

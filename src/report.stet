@@ -129,15 +129,28 @@ spec fn reads_as_address(field: [u8], bytes: [u8]) -> Bool {
 
 pub data Traffic { packets: Int = 0, bytes: i128 = 0 }
 
+// What was read from one file. If two rejected headers in a row stopped it, `stopped_at` is the
+// offset of the first.
+pub data FileTotals {
+  name: Text,
+  rejected_headers: Int = 0,
+  stopped_at: Int? = none,
+  packets: ProofOnly<List<Header>> = proof_only([]),
+}
+
+// True if it counts each header of `file`, as a packet or as rejected.
+pub spec fn FileTotals.describes(self, file: [u8]) -> Bool {
+  @packets == header.packets_in(file)
+    and @rejected_headers == file.size.ceil_div(header.size) - @packets.size
+}
+
 // `in_file` is added up from the headers and `in_records` from the records, so that a user can see
-// that they agree. `packets` and `records` are all that has been added to them. If two rejected
-// headers in a row stopped the run, `stopped_at` is the offset of the first.
+// that they agree. `packets` and `records` are all that has been added to them.
 pub type Totals {
   pub readonly in_file: Traffic = Traffic {},
   pub readonly in_records: Traffic = Traffic {},
   records_by_reason: Map<Reason, Int> = Map(),
-  pub rejected_headers: Int = 0,
-  pub stopped_at: Int? = none,
+  pub files: List<FileTotals> = [],
   pub readonly packets: ProofOnly<List<Header>> = proof_only([]),
   pub readonly records: ProofOnly<List<Record>> = proof_only([]),
 }
@@ -146,14 +159,6 @@ pub type Totals {
   claim @in_records.packets == meter.total(@records, :packets(none))
   claim @in_records.bytes == meter.total(@records, :bytes(none))
 
-// True if the totals for the file are those of its contents.
-pub spec fn Totals.describes(self, file: [u8]) -> Bool {
-  packets = header.packets_in(file)
-  @in_file.packets == packets.size
-    and @in_file.bytes == packets.sum(packet => packet.length)
-    and @rejected_headers == file.size.ceil_div(header.size) - packets.size
-}
-
 pub proof fn Totals.agree(self) {
   require meter.adds_up(@records, @packets)
 
@@ -161,8 +166,7 @@ pub proof fn Totals.agree(self) {
 }
 
 pub fn Totals.new() -> Totals {
-  claim result.packets == [] and result.records == [] and result.rejected_headers == 0
-  claim result.stopped_at is none
+  claim result.packets == [] and result.records == [] and result.files.is_empty()
 
   Totals {}
 }
@@ -187,8 +191,9 @@ pub fn Totals.add_record(edit self, record: Record) {
 pub fn Totals.summary(self) -> Text {
   by_reason = Reason.all.map(reason => "{reason.name}={@records_by_reason.get(reason) else 0}")
   records = @records_by_reason.values().sum()
+  rejected = @files.sum(file => file.rejected_headers)
   """
-    file:    packets={@in_file.packets} bytes={@in_file.bytes} rejected={@rejected_headers}
+    file:    packets={@in_file.packets} bytes={@in_file.bytes} rejected={rejected}
     records: packets={@in_records.packets} bytes={@in_records.bytes} count={records}
     reasons: {by_reason.join(" ")}
     """

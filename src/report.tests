@@ -27,7 +27,11 @@ test "a printed address gives back the bytes that the header had" (packet: Heade
 }
 
 test "the totals count the file and the records separately" {
-  var totals = Totals { rejected_headers: 4 }
+  files = [
+    FileTotals { name: "a", rejected_headers: 3 },
+    FileTotals { name: "b", rejected_headers: 1 },
+  ]
+  var totals = Totals { files }
   packet = sample_packet(1, 0s, 60)
   totals.add_packet(packet)
   totals.add_record(Record { flow: Flow.of(packet, seen: 0).plus(packet, seen: 1), reason: :end })
