@@ -56,7 +56,7 @@ spec fn follows(flow_meter: Meter, options: Options) -> Bool {
 // It holds only the table in memory, so the files can be any size.
 fn meter_files(options: Options, take flow_meter: Meter) -> Totals {
   proved require follows(flow_meter, options)
-  proved require flow_meter.packets == [] and flow_meter.records == []
+  proved require flow_meter.carried == [] and flow_meter.packets == [] and flow_meter.records == []
 
   // It prints the column names and a line for each of `result.records`, and nothing else.
   claim if succeeds { io.printed() == report.csv(result.records) }
@@ -70,8 +70,8 @@ fn meter_files(options: Options, take flow_meter: Meter) -> Totals {
   // packets.
   claim if succeeds {
     result.packets == result.files.flat_map(file => file.packets)
-      and meter.covers(result.records, result.packets)
-      and meter.adds_up(result.records, result.packets)
+      and meter.covers(result.records, [], result.packets)
+      and meter.adds_up(result.records, [], result.packets)
   }
 
   // The records add up to the files.

@@ -12,11 +12,14 @@ pub data Record { flow: Flow, reason: Reason }
 
 pub data Timeouts { idle: Timeout, active: Timeout }
 
-// `packets` is all that it has been given, and `records` all that it has returned.
+// `carried` is the flows that it started with, `packets` all that it has been given since, and
+// `records` all that it has returned. `sightings` is the order in which it has seen the keys.
 pub type Meter {
   pub readonly timeouts: Timeouts,
   pub readonly flows: FlowTable,
-  packet_count: Int = 0,
+  sighting_count: Int = 0,
+  sightings: ProofOnly<List<Header>> = proof_only([]),
+  pub readonly carried: ProofOnly<List<Flow>> = proof_only([]),
   pub readonly packets: ProofOnly<List<Header>> = proof_only([]),
   pub readonly records: ProofOnly<List<Record>> = proof_only([]),
 }
@@ -26,27 +29,69 @@ pub type Meter {
   claim every flow in @flows.flows() { lasts_at_most(flow, @timeouts.active) }
   claim every record in @records { lasts_at_most(record.flow, @timeouts.active) }
 
-  // A flow's `seen` is the position of its key's last packet.
-  claim @packet_count == @packets.size
-  claim every flow in @flows.flows() { is_last_of(flow.key, @packets, flow.seen) }
-  claim if is_in_order_of_time(@packets) {
-    every flow in @flows.flows() { @packets.get(flow.seen)?.time == flow.last }
+  // A flow's `seen` is the position of its key's last sighting. Each carried flow counts as one,
+  // and they come before the packets.
+  claim @sightings == @carried.map(flow => sighting_of(flow)) + @packets
+  claim @sighting_count == @sightings.size
+  claim every flow in @flows.flows() { is_last_of(flow.key, @sightings, flow.seen) }
+  claim if is_in_order_of_time(@sightings) {
+    every flow in @flows.flows() { @sightings.get(flow.seen)?.time == flow.last }
   }
 
-  // Each packet is in exactly one record or open flow.
-  claim keeps_accounts(@records, @flows, @packets)
-  claim keeps_totals(@records, @flows, @packets)
+  // Each carried flow and each packet is in exactly one record or open flow.
+  claim keeps_accounts(@records, @flows, @carried, @packets)
+  claim keeps_totals(@records, @flows, @carried, @packets)
 
 pub fn Meter.new(table_size: Capacity, timeouts: Timeouts) -> Meter {
   claim result.flows.capacity == table_size and result.flows.flows().size == 0
   claim result.timeouts == timeouts and result.packets == [] and result.records == []
+  claim result.carried == []
 
   Meter { timeouts, flows: FlowTable.new(table_size, timeouts.idle) }
+}
+
+// Starts with the flows that another meter had open, the least recently seen first. Returns none if
+// no meter with this table size and active timeout could have had them.
+pub fn Meter.resume(table_size: Capacity, timeouts: Timeouts, carried: [Flow]) -> Meter? {
+  claim if result is some(meter) {
+    meter.flows.capacity == table_size
+      and meter.timeouts == timeouts
+      and meter.carried == carried
+      and meter.packets == []
+      and meter.records == []
+  }
+
+  var meter = Meter.new(table_size, timeouts)
+  for at, flow in carried {
+    invariant meter.carried == carried[..at] and meter.packets == [] and meter.records == []
+    invariant meter.flows.capacity == table_size and meter.timeouts == timeouts
+
+    if meter.flows.size() == table_size or meter.flows.get(flow.key) is not none { return none }
+    if flow.last - flow.first > timeouts.active { return none }
+    meter.carry(flow)
+  }
+
+  meter
+}
+
+fn Meter.carry(edit self, flow: Flow) {
+  proved require @packets == [] and @records == []
+  proved require @flows.flows().size < @flows.capacity and @flows.flows_of(flow.key) == []
+  proved require not @flows.has(flow.key) and lasts_at_most(flow, @timeouts.active)
+
+  claim @carried == old @carried + [flow] and @packets == [] and @records == []
+  claim @flows.capacity == old @flows.capacity and @timeouts == old @timeouts
+
+  @flows.add(Flow { ..flow, seen: @sighting_count })
+  @sighting_count += 1
+  @sightings = proof_only(@sightings + [sighting_of(flow)])
+  @carried = proof_only(@carried + [flow])
 }
 
 // Counts a packet, and returns the records of the flows that its arrival ends.
 pub fn Meter.count(edit self, packet: Header) -> List<Record> {
   claim @packets == old @packets + [packet] and @records == old @records + result
+  claim @carried == old @carried
 
   // Nothing is lost, counted twice or moved to another key.
   claim every measure: Measure {
@@ -98,23 +143,24 @@ pub fn Meter.count(edit self, packet: Header) -> List<Record> {
   }
 
   var records = end_idle_flows(edit @flows, @timeouts, packet.time)
-  proof idle_flows_are_gone(@flows, @packets, packet, @timeouts)
-  proof idle_flows_wait(records, @flows, old @flows, @packets, packet.time, @timeouts)
+  proof idle_flows_are_gone(@flows, @sightings, packet, @timeouts)
+  proof idle_flows_wait(records, @flows, old @flows, @sightings, packet.time, @timeouts)
   if @flows.get(packet.key) is some(open) {
     if @timeouts.reason_to_split(open, packet.time) is some(reason) {
       records.push(Record { flow: open, reason })
-      @flows.update(open, Flow.of(packet, @packet_count))
+      @flows.update(open, Flow.of(packet, @sighting_count))
     } else {
-      @flows.update(open, open.plus(packet, @packet_count))
+      @flows.update(open, open.plus(packet, @sighting_count))
     }
   } else {
     if @flows.size() == @flows.capacity { records.push(end_oldest(edit @flows, :evicted)) }
-    @flows.add(Flow.of(packet, @packet_count))
+    @flows.add(Flow.of(packet, @sighting_count))
   }
 
-  @packet_count += 1
-  proof counting_keeps_accounts(@records, records, old @flows, @flows, @packets, packet)
-  proof counting_keeps_totals(@records, records, old @flows, @flows, @packets, packet)
+  @sighting_count += 1
+  proof counting_keeps_accounts(@records, records, old @flows, @flows, @carried, @packets, packet)
+  proof counting_keeps_totals(@records, records, old @flows, @flows, @carried, @packets, packet)
+  @sightings = proof_only(@sightings + [packet])
   @packets = proof_only(@packets + [packet])
   @records = proof_only(@records + records)
   records
@@ -167,8 +213,8 @@ pub fn Meter.flush(edit self) -> List<Record> {
   claim every record in result { lasts_at_most(record.flow, @timeouts.active) }
   claim every record in result { record.reason == :end }
   claim @flows.flows().size == 0 and @timeouts == old @timeouts
-  claim @packets == old @packets and @records == old @records + result
-  claim covers(@records, @packets) and adds_up(@records, @packets)
+  claim @carried == old @carried and @packets == old @packets and @records == old @records + result
+  claim covers(@records, @carried, @packets) and adds_up(@records, @carried, @packets)
 
   // If the table's order had ever been wrong, emptying it would panic.
   claim (old @flows).has_oldest_first()

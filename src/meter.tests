@@ -133,3 +133,31 @@ test "with timeouts of zero, only packets with the same time share a record" {
   meter = Meter.new(9, Timeouts { idle: each(0s, 1h), active: 0s })
   expect summarize(meter, [(1, 1s), (1, 1s), (1, 1s + 1us)]).map(record => record.1) == [2, 1]
 }
+
+fn open_flow(source_port: u16, first: Duration, last: Duration) -> Flow {
+  Flow.of(sample_packet(source_port, first), seen: 7)
+    .plus(sample_packet(source_port, last), seen: 7)
+}
+
+fn resumed(table_size: Capacity, carried: [Flow]) -> Meter? {
+  Meter.resume(table_size, Timeouts { idle: 10s, active: 25s }, carried)
+}
+
+test "carried flows keep their slots, their order and their first times" {
+  meter = resumed(2, [open_flow(2, 20s, 24s), open_flow(1, 0s, 20s)]) else panic("refused")
+  expect summarize(meter, [(1, 25s)]) == [(2, 2, :end), (1, 3, :end)]
+  expect summarize(meter, [(1, 26s)]) == [(1, 2, :active), (2, 2, :end), (1, 1, :end)]
+  expect summarize(meter, [(3, 25s)]) == [(2, 2, :evicted), (1, 2, :end), (3, 1, :end)]
+}
+
+test "a carried flow from the future doesn't keep another from going idle" {
+  meter = resumed(9, [open_flow(1, 24h, 24h), open_flow(2, 0s, 0s)]) else panic("refused")
+  expect summarize(meter, [(3, 11s)]) == [(2, 2, :idle), (1, 2, :end), (3, 1, :end)]
+}
+
+test "flows that no table could have held aren't carried" {
+  expect resumed(1, [open_flow(1, 0s, 25s)]) is not none
+  expect resumed(1, [open_flow(1, 0s, 25s + 1us)]) is none
+  expect resumed(1, [open_flow(1, 0s, 0s), open_flow(2, 0s, 0s)]) is none
+  expect resumed(2, [open_flow(1, 0s, 0s), open_flow(1, 1s, 1s)]) is none
+}

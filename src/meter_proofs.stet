@@ -24,14 +24,15 @@ proof fn accounts_for_one_more(
   ended: [Flow],
   after: [Flow],
   before: [Flow],
+  carried: [Flow],
   packets: [Header],
   packet: Header,
 ) {
-  require accounts_for(ended + before, packets), takes_in(after, before, packet)
+  require accounts_for(ended + before, carried, packets), takes_in(after, before, packet)
 
-  claim accounts_for(ended + after, packets + [packet])
+  claim accounts_for(ended + after, carried, packets + [packet])
 
-  if after.size == before.size {
+  if after.size == before.size and (ended.size > 0 or carried.size != 1) {
     start = packets.size - before[0].packets
     prove (packets + [packet])[start..] == packets[start..] + [packet]
   }
@@ -43,30 +44,33 @@ proof fn counting_keeps_accounts(
   records: [Record],
   before: FlowTable,
   after: FlowTable,
+  carried: [Flow],
   packets: [Header],
   packet: Header,
 ) {
   spec own = flows_of(records, packet.key) + after.flows_of(packet.key)
 
-  require keeps_accounts(ended, before, packets)
+  require keeps_accounts(ended, before, carried, packets)
   require takes_in(own, before.flows_of(packet.key), packet)
   require every key: FlowKey {
     key == packet.key or flows_of(records, key) + after.flows_of(key) == before.flows_of(key)
   }
 
-  claim keeps_accounts(ended + records, after, packets + [packet])
+  claim keeps_accounts(ended + records, after, carried, packets + [packet])
 
   key = packet.key
   accounts_for_one_more(
     flows_of(ended, key),
     own,
     before.flows_of(key),
+    carried_of(carried, key),
     packets_of(packets, key),
     packet,
   )
   prove every other: FlowKey {
     accounts_for(
       flows_of(ended + records, other) + after.flows_of(other),
+      carried_of(carried, other),
       packets_of(packets + [packet], other),
     )
   } by {
@@ -79,16 +83,17 @@ proof fn counting_keeps_totals(
   records: [Record],
   before: FlowTable,
   after: FlowTable,
+  carried: [Flow],
   packets: [Header],
   packet: Header,
 ) {
-  require keeps_totals(ended, before, packets)
+  require keeps_totals(ended, before, carried, packets)
   require every measure: Measure {
     after.total(measure) + total(records, measure)
       == before.total(measure) + measure.of(packet.key, 1, packet.length)
   }
 
-  claim keeps_totals(ended + records, after, packets + [packet])
+  claim keeps_totals(ended + records, after, carried, packets + [packet])
 }
 
 // While time goes forward, the least recently seen flow has been quiet the longest. So if it isn't

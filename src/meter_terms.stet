@@ -7,24 +7,37 @@ spec fn flows_of(records: [Record], key: FlowKey) -> [Flow] {
   records.filter(record => record.flow.key == key).map(record => record.flow)
 }
 
+spec fn carried_of(carried: [Flow], key: FlowKey) -> [Flow] {
+  carried.filter(flow => flow.key == key)
+}
+
 spec fn packets_of(packets: [Header], key: FlowKey) -> [Header] {
   packets.filter(packet => packet.key == key)
 }
 
-// True if each packet is in exactly one record, of its own key. A key's first record sums up its
-// first few packets, its second record the next few, and so on.
-pub spec fn covers(records: [Record], packets: [Header]) -> Bool {
+// True if each carried flow and each packet is in exactly one record, of its own key. A key's first
+// record sums up any carried flow and its first few packets, its second the next few, and so on.
+pub spec fn covers(records: [Record], carried: [Flow], packets: [Header]) -> Bool {
   opaque
   every key: FlowKey {
-    accounts_for(flows_of(records, key), packets_of(packets, key))
+    accounts_for(flows_of(records, key), carried_of(carried, key), packets_of(packets, key))
   }
 }
 
-// True if each packet is in exactly one record or open flow, of its own key.
-spec fn keeps_accounts(records: [Record], flows: FlowTable, packets: [Header]) -> Bool {
+// True if each carried flow and each packet is in exactly one record or open flow, of its own key.
+spec fn keeps_accounts(
+  records: [Record],
+  flows: FlowTable,
+  carried: [Flow],
+  packets: [Header],
+) -> Bool {
   opaque
   every key: FlowKey {
-    accounts_for(flows_of(records, key) + flows.flows_of(key), packets_of(packets, key))
+    accounts_for(
+      flows_of(records, key) + flows.flows_of(key),
+      carried_of(carried, key),
+      packets_of(packets, key),
+    )
   }
 }
 
@@ -39,21 +52,30 @@ pub spec fn total(records: [Record], measure: Measure) -> Int {
   records.sum(record => measure.of_flow(record.flow))
 }
 
-pub spec fn total_sent(packets: [Header], measure: Measure) -> Int {
-  packets.sum(packet => measure.of(packet.key, 1, packet.length))
+pub spec fn total_sent(carried: [Flow], packets: [Header], measure: Measure) -> Int {
+  carried.sum(flow => measure.of_flow(flow))
+    + packets.sum(packet => measure.of(packet.key, 1, packet.length))
 }
 
-// True if the records have the packets' bytes and number, for each key and for all keys together.
-pub spec fn adds_up(records: [Record], packets: [Header]) -> Bool {
-  opaque
-  every measure: Measure { total(records, measure) == total_sent(packets, measure) }
-}
-
-// True if the records and the open flows together add up to the packets.
-spec fn keeps_totals(records: [Record], flows: FlowTable, packets: [Header]) -> Bool {
+// True if the records have as many bytes and packets as the carried flows and the packets, for each
+// key and for all keys together.
+pub spec fn adds_up(records: [Record], carried: [Flow], packets: [Header]) -> Bool {
   opaque
   every measure: Measure {
-    total(records, measure) + flows.total(measure) == total_sent(packets, measure)
+    total(records, measure) == total_sent(carried, packets, measure)
+  }
+}
+
+// True if the records and the open flows together add up to the carried flows and the packets.
+spec fn keeps_totals(
+  records: [Record],
+  flows: FlowTable,
+  carried: [Flow],
+  packets: [Header],
+) -> Bool {
+  opaque
+  every measure: Measure {
+    total(records, measure) + flows.total(measure) == total_sent(carried, packets, measure)
   }
 }
 
@@ -109,6 +131,9 @@ spec fn is_done_with_idle(flows: FlowTable, now: Time, timeouts: Timeouts) -> Bo
   }
 }
 
+// In the order in which keys were seen, a carried flow stands for its last packet.
+spec fn sighting_of(flow: Flow) -> Header { Header { time: flow.last, key: flow.key, length: 0 } }
+
 spec fn is_in_order_of_time(packets: [Header]) -> Bool {
   every later in 0..packets.size {
     every earlier in 0..later { packets[earlier].time <= packets[later].time }
@@ -117,7 +142,7 @@ spec fn is_in_order_of_time(packets: [Header]) -> Bool {
 
 // True if no flow in the table is idle at the time of `packet`, unless time has gone backward.
 pub spec fn Meter.holds_no_idle_flow(self, packet: Header) -> Bool {
-  if is_in_order_of_time(@packets) {
+  if is_in_order_of_time(@sightings) {
     every flow in @flows.flows() { not is_idle(flow, packet.time, @timeouts) }
   }
 }
@@ -134,8 +159,8 @@ spec fn is_last_of(key: FlowKey, packets: [Header], at: Int) -> Bool {
 pub spec fn Meter.evicted_least_recent(self, records: [Record]) -> Bool {
   every record in records {
     if record.reason == :evicted {
-      is_last_of(record.flow.key, @packets, record.flow.seen) and every flow in @flows.flows() {
-        is_last_of(flow.key, @packets, flow.seen) and flow.seen > record.flow.seen
+      is_last_of(record.flow.key, @sightings, record.flow.seen) and every flow in @flows.flows() {
+        is_last_of(flow.key, @sightings, flow.seen) and flow.seen > record.flow.seen
       }
     }
   }

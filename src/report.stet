@@ -160,7 +160,7 @@ pub type Totals {
   claim @in_records.bytes == meter.total(@records, :bytes(none))
 
 pub proof fn Totals.agree(self) {
-  require meter.adds_up(@records, @packets)
+  require meter.adds_up(@records, [], @packets)
 
   claim @in_records == @in_file
 }
