@@ -8,28 +8,39 @@ import ./flow_table { Capacity, Timeout }
 import ./header
 import ./meter { Meter, Record, Timeouts }
 import ./report { FileTotals, Totals }
+import ./state { KeptFlow, Settings, State }
+import ./state_file { Problem, StateError, StateFile }
 
 const exit_rejected_headers: u8 = 1
-const exit_io_error: u8 = 2
+const exit_failed: u8 = 2
 const exit_stopped: u8 = 3
 
 // Builds flow records from files of packet headers, or from standard input if FILE is -.
 data Options {
-  files: Files,
+  files: List<cli.FileOrDash>,
   table_size: Capacity = 65_536,  // hold at most N flows at once
   idle_timeout: Timeout = 15s,    // end a flow that has no packets for longer than this
   active_timeout: Timeout = 30m,  // let no record span longer than this
   keep_going: Bool,               // don't stop at two rejected headers in a row
+  state: cli.File?,               // start with the flows kept in this file, and keep the open ones
+  finish: Bool,                   // write the open flows, and keep none in STATE
+}
+  where finish or not files.is_empty(), "a FILE is needed",
+    files.size <= 1 or files.all(file => file.file() is not none),
+    "- can't be one of several FILEs",
+    state is not none or not finish, "--finish needs --state"
+
+Options is cli.Cli { files as "FILE", state as "--state STATE" }
+
+fn Options.settings(self) -> Settings {
+  Settings {
+    table_size: @table_size,
+    timeouts: Timeouts { idle: @idle_timeout, active: @active_timeout },
+  }
 }
 
-Options is cli.Cli { files as "FILE" }
-
-type Files = List<cli.FileOrDash>
-  where it.size > 0,
-    it.size <= 1 or it.all(file => file.file() is not none), "can be - only if it's the only one"
-
-// Nothing writes to the input. That would make `io.holds` false, and the claims that use it empty.
-claim never uses files except [files.read]
+// Only the state is ever written.
+claim never uses files except [files.read, StateFile.save]
 
 // Apart from help with the command line, all the output comes from one call of `meter_files`.
 claim never uses Stdout except [cli.read, cli.report, meter_files]
@@ -51,12 +62,18 @@ spec fn follows(flow_meter: Meter, options: Options) -> Bool {
     and flow_meter.timeouts.active == options.active_timeout
 }
 
-// Meters each file in its turn, and then writes the flows that are left.
+// Meters each file in its turn, and then writes or keeps the flows that are left.
 //
 // It holds only the table in memory, so the files can be any size.
 fn meter_files(options: Options, take flow_meter: Meter) -> Totals {
   proved require follows(flow_meter, options)
-  proved require flow_meter.carried == [] and flow_meter.packets == [] and flow_meter.records == []
+  proved require flow_meter.packets == [] and flow_meter.records == []
+
+  spec carried = (old flow_meter).carried
+
+  // Nothing writes to the input. That would make `io.holds` false, and the claims that use it
+  // empty.
+  claim never uses files except [files.read]
 
   // It prints the column names and a line for each of `result.records`, and nothing else.
   claim if succeeds { io.printed() == report.csv(result.records) }
@@ -66,16 +83,25 @@ fn meter_files(options: Options, take flow_meter: Meter) -> Totals {
     result.files.size == options.files.size and has_metered(result.files, options)
   }
 
-  // Each packet is in exactly one of the printed records, and each key's records add up to its
-  // packets.
+  // Each carried flow and each packet is in exactly one printed record or kept flow, and for each
+  // key those add up to the same.
   claim if succeeds {
     result.packets == result.files.flat_map(file => file.packets)
-      and meter.covers(result.records, [], result.packets)
-      and meter.adds_up(result.records, [], result.packets)
+      and meter.covers(result.written_or_kept(), carried, result.packets)
+      and meter.adds_up(result.written_or_kept(), carried, result.packets)
   }
 
-  // The records add up to the files.
-  claim if succeeds { result.in_records == result.in_file } by { result.agree() }
+  claim if succeeds { result.balances(carried) } by { result.agree(carried) }
+
+  // Flows are kept only for a later run, and then none is written as `end` except at a stop.
+  claim if succeeds {
+    if options.state is none or options.finish or has_just_stopped() { result.kept == [] }
+  }
+
+  claim if succeeds and options.state is not none and not options.finish {
+    result.files.any(file => file.stopped_at is not none)
+      or every record in result.records { record.reason != :end }
+  }
 
   // The table never holds more flows than the user allowed.
   claim every Meter.count(counted, _) returned _ {
@@ -91,7 +117,9 @@ fn meter_files(options: Options, take flow_meter: Meter) -> Totals {
   }
 
   claim if succeeds {
-    every record in result.records { meter.lasts_at_most(record.flow, options.active_timeout) }
+    every record in result.written_or_kept() {
+      meter.lasts_at_most(record.flow, options.active_timeout)
+    }
   }
 
   // The table is flushed only after the last file or at a stop, and no flow outlasts a stop.
@@ -114,7 +142,7 @@ fn meter_files(options: Options, take flow_meter: Meter) -> Totals {
 
   var totals = Totals.new()
   for at, file in options.files {
-    invariant follows(flow_meter, options)
+    invariant follows(flow_meter, options) and flow_meter.carried == carried and totals.kept == []
     invariant totals.files.size == at and has_metered(totals.files, options)
     invariant if flow_meter.flows.has_oldest_first() { has_ended_the_right_flows() }
     invariant totals.packets == flow_meter.packets and totals.records == flow_meter.records
@@ -128,7 +156,14 @@ fn meter_files(options: Options, take flow_meter: Meter) -> Totals {
     totals.files.push(metered)
   }
 
-  write_records(flow_meter.flush(), edit totals)
+  if options.files.is_empty() { Stdout.write(report.column_names) }
+  open = flow_meter.flush()
+  if options.state is none or options.finish {
+    write_records(open, edit totals)
+  } else {
+    totals.kept = open.map(record => record.flow)
+  }
+
   flush_output()
   totals
 }
@@ -147,7 +182,8 @@ fn meter_input(
   proved require follows(flow_meter, options)
   proved require totals.packets == flow_meter.packets and totals.records == flow_meter.records
 
-  claim follows(flow_meter, options) and totals.files == old totals.files
+  claim follows(flow_meter, options) and flow_meter.carried == old flow_meter.carried
+  claim totals.files == old totals.files and totals.kept == old totals.kept
 
   // It prints a line for each record that it adds, and nothing else.
   claim if succeeds { has_printed(old totals.records, totals.records) }
@@ -196,7 +232,7 @@ fn meter_input(
   var metered = FileTotals { name: input.name }
   var just_rejected: Int? = none  // The offset of the previous header, if it was rejected.
   while input.fill(header.size) > 0 {
-    invariant follows(flow_meter, options) and totals.files == old totals.files
+    invariant follows(flow_meter, options) and flow_meter.carried == old flow_meter.carried
     invariant input.name == old input.name == metered.name and input.end == system.no_limit
     invariant every file: List<u8> {
       if io.holds(input.name, file) {
@@ -350,20 +386,52 @@ fn report_stop(prefix: Str, offset: Int) {
   io.print_error("{prefix}: stopped at byte {offset}, after two rejected headers in a row")
 }
 
+type TotalsLost {}
+
+fn print_totals(summary: Str) {
+  claim succeeds == last Stderr.write(_) returned :done
+
+  // `io.print_error` wouldn't say if they were lost.
+  if Stderr.write("{summary}\n") is :failed(_) { fail TotalsLost {} }
+}
+
 fn run(options: Options) -> Totals {
-  timeouts = Timeouts { idle: options.idle_timeout, active: options.active_timeout }
-  meter_files(options, Meter.new(options.table_size, timeouts))
+  if options.state is some(name) {
+    return run_with_state(options, name) catch Problem(problem) {
+      fail StateError { name: name.text(), problem }
+    }
+  }
+
+  settings = options.settings()
+  totals = meter_files(options, Meter.new(settings.table_size, settings.timeouts))
+  print_totals(totals.summary())
+  totals
+}
+
+fn run_with_state(options: Options, name: cli.File) -> Totals {
+  settings = options.settings()
+  file = StateFile.open(name)
+  carried = file.load(settings).flows.map(kept => kept.flow())
+  flow_meter =
+    Meter.resume(settings.table_size, settings.timeouts, carried) else fail Problem.damaged
+  totals = meter_files(options, flow_meter)
+
+  // A run whose totals are lost has failed, so they're printed before the state is replaced.
+  next = State { settings, flows: totals.kept.map(flow => KeptFlow.of(flow)) }
+  file.save(next, () => print_totals(totals.summary_with_state(carried)))
+  totals
 }
 
 fn main() -> u8 {
-  // Only a run that finished prints totals. Once they're written, its exit code says whether any
-  // file was stopped, or else whether any header was rejected.
+  // Only a run that has metered all its files prints totals.
   claim before Totals.summary(shown) {
     last meter_files returned totals and identical(shown, totals)
   }
 
+  // Once they're written and any state is saved, its exit code says whether any file was stopped,
+  // or else whether any header was rejected.
   claim every meter_files returned totals {
-    if last Stderr.write(_) returned :done {
+    if print_totals returned _ and StateFile.save never failed {
       if totals.files.any(file => file.stopped_at is not none) {
         result == 3
       } else {
@@ -377,10 +445,16 @@ fn main() -> u8 {
   claim if run failed _ { result == 2 }
 
   options = cli.read<Options>("flowmeter") catch e { return cli.report(e) }
-  totals = run(options) catch e { return io.report(exit_io_error, "flowmeter: {e}") }
+  totals = run(options) catch e {
+    match e {
+      io.Error(failure) => return io.report(exit_failed, "flowmeter: {failure}")
+      StateError(failure) => io.print_error("flowmeter: {failure.message()}")
+      TotalsLost(_) => {}
+    }
 
-  // `io.print_error` wouldn't say if the totals were lost.
-  if Stderr.write("{totals.summary()}\n") is :failed(_) { return exit_io_error }
+    return exit_failed
+  }
+
   if totals.files.any(file => file.stopped_at is not none) { return exit_stopped }
   if totals.files.any(file => file.rejected_headers > 0) { exit_rejected_headers } else { 0 }
 }

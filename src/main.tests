@@ -1,7 +1,7 @@
 // These tests run the real main on a simulated machine.
 import random
 import u128 { U128 }
-import server/scenarios { CommandResult, run_command, start_command }
+import server/scenarios { CommandResult, read_file_bytes, run_command, start_command, write_file }
 import ./header { FlowKey, Header }
 import ./samples { sample_key, sample_packet }
 
@@ -102,6 +102,10 @@ test "a wrong command line is refused before anything is written" with scenarios
     "in -",
     "- in",
     "- -",
+    "--finish",
+    "in --finish",
+    "--state s",
+    "--state - in",
     "in --table-size 0",
     "in --table-size many",
     "in --idle-timeout -1s",
@@ -562,5 +566,109 @@ test "a file that's given twice is counted twice, under each name as it was give
     expect outcome.stdout == csv_of([host_line(1, 0, 0, "2,120,end")])
     expect outcome.stderr.starts_with("flowmeter: in: rejected the header at byte 50")
     expect outcome.stderr.contains("\nflowmeter: ./in: rejected the header at byte 50")
+  })
+}
+
+// ## A state
+
+fn with_two_files(scene: fn()) {
+  a = concat([host_header(1, 0, 60), host_header(2, 1, 80), host_header(1, 2, 1400)])
+  b = concat([host_header(3, 3, 40), host_header(1, 4, 40)])
+  scenarios.run(main, autostart: false, files: [("a.bin", a), ("b.bin", b)], scene)
+}
+
+// Runs a command that has to be refused, and to leave the file `state_name` as it was.
+fn expect_refusal(state_name: Str, arguments: Str, reason: Str) {
+  before = read_file_bytes(state_name)
+  stderr = "flowmeter: can't use the state {state_name}: {reason}\n"
+  expect run_command("--state {state_name} {arguments}") == CommandResult { exit_code: 2, stderr }
+  expect read_file_bytes(state_name) == before
+}
+
+test "open flows are carried from run to run, and a run that fails can be repeated" with scenarios {
+  with_two_files(() => {
+    expect run_command("--state meter.state --table-size 2 a.bin") == CommandResult {
+      stdout: csv_of([]),
+      stderr: """
+        file:    packets=3 bytes=1540 rejected=0
+        records: packets=0 bytes=0 count=0
+        reasons: idle=0 active=0 evicted=0 end=0
+        carried: packets=0 bytes=0 flows=0
+        kept:    packets=3 bytes=1540 flows=2
+
+        """,
+    }
+
+    expect_refusal("meter.state", "--table-size 3 b.bin", "its flows were kept with --table-size 2")
+
+    before = read_file_bytes("meter.state")
+    evicted = csv_of([host_line(2, 1, 1, "1,80,evicted")])
+    expect run_command("--state meter.state --table-size 2 b.bin missing.bin") == CommandResult {
+      exit_code: 2,
+      stdout: evicted,
+      stderr: "flowmeter: \"missing.bin\": no such file or folder\n",
+    }
+
+    expect read_file_bytes("meter.state") == before
+    expect run_command("--state meter.state --table-size 2 b.bin") == CommandResult {
+      stdout: evicted,
+      stderr: """
+        file:    packets=2 bytes=80 rejected=0
+        records: packets=1 bytes=80 count=1
+        reasons: idle=0 active=0 evicted=1 end=0
+        carried: packets=3 bytes=1540 flows=2
+        kept:    packets=4 bytes=1540 flows=2
+
+        """,
+    }
+
+    expect run_command("--state meter.state --table-size 2 --finish") == CommandResult {
+      stdout: csv_of([host_line(3, 3, 3, "1,40,end"), host_line(1, 0, 4, "3,1500,end")]),
+      stderr: """
+        file:    packets=0 bytes=0 rejected=0
+        records: packets=4 bytes=1540 count=2
+        reasons: idle=0 active=0 evicted=0 end=2
+        carried: packets=4 bytes=1540 flows=2
+        kept:    packets=0 bytes=0 flows=0
+
+        """,
+    }
+  })
+}
+
+test "a state remembers its settings for as long as it holds flows" with scenarios {
+  with_two_files(() => {
+    remembered = "--table-size 9 --idle-timeout 1.5s --active-timeout 60s"
+    expect run_command("--state s a.bin {remembered}").exit_code == 0
+    expect_refusal("s", "b.bin", "its flows were kept with {remembered}")
+    expect_refusal(
+      "s",
+      "--finish --table-size 9 --active-timeout 1m",
+      "its flows were kept with --idle-timeout 1.5s",
+    )
+    expect_refusal(
+      "s",
+      "b.bin --table-size 9 --idle-timeout 1500ms",
+      "its flows were kept with --active-timeout 60s",
+    )
+    expect run_command("--state s --finish --keep-going {remembered}").exit_code == 0
+    expect run_command("--state s b.bin").stderr.contains("carried: packets=0 bytes=0 flows=0")
+  })
+}
+
+test "a file that isn't a whole state is refused" with scenarios {
+  with_two_files(() => {
+    not_a_state = "it isn't a state that flowmeter saved"
+    expect_refusal("a.bin", "b.bin", not_a_state)
+    write_file("empty", [])
+    expect_refusal("empty", "b.bin", not_a_state)
+
+    expect run_command("--state s a.bin").exit_code == 0
+    var saved = read_file_bytes("s") else panic("it wasn't saved")
+    write_file("s", saved[..saved.size - 1])
+    expect_refusal("s", "b.bin", "it's cut short or damaged")
+    saved[saved.size / 2] ^= 1
+    write_file("s", saved)
+    expect_refusal("s", "--finish", "it's cut short or damaged")
   })
 }

@@ -4,6 +4,7 @@ part report_proofs
 import addr { Addr }
 import time { Timestamp }
 import u128 { U128 }
+import ./flow { Flow }
 import ./header { Header, IpVersion, Time }
 import ./meter { Reason, Record }
 
@@ -129,6 +130,13 @@ spec fn reads_as_address(field: [u8], bytes: [u8]) -> Bool {
 
 pub data Traffic { packets: Int = 0, bytes: i128 = 0 }
 
+pub fn Traffic.of(flows: [Flow]) -> Traffic {
+  claim result.packets == flows.sum(flow => flow.packets)
+  claim result.bytes == flows.sum(flow => flow.bytes)
+
+  Traffic { packets: flows.sum(flow => flow.packets), bytes: flows.sum(flow => flow.bytes) }
+}
+
 // What was read from one file. If two rejected headers in a row stopped it, `stopped_at` is the
 // offset of the first.
 pub data FileTotals {
@@ -145,12 +153,14 @@ pub spec fn FileTotals.describes(self, file: [u8]) -> Bool {
 }
 
 // `in_file` is added up from the headers and `in_records` from the records, so that a user can see
-// that they agree. `packets` and `records` are all that has been added to them.
+// that they agree. `packets` and `records` are all that has been added to them. `kept` is the
+// flows that were left open for the next run, the least recently seen first.
 pub type Totals {
   pub readonly in_file: Traffic = Traffic {},
   pub readonly in_records: Traffic = Traffic {},
   records_by_reason: Map<Reason, Int> = Map(),
   pub files: List<FileTotals> = [],
+  pub kept: List<Flow> = [],
   pub readonly packets: ProofOnly<List<Header>> = proof_only([]),
   pub readonly records: ProofOnly<List<Record>> = proof_only([]),
 }
@@ -159,14 +169,28 @@ pub type Totals {
   claim @in_records.packets == meter.total(@records, :packets(none))
   claim @in_records.bytes == meter.total(@records, :bytes(none))
 
-pub proof fn Totals.agree(self) {
-  require meter.adds_up(@records, [], @packets)
+// The records of the run, and those that the kept flows would have if they ended now.
+pub spec fn Totals.written_or_kept(self) -> [Record] {
+  @records + @kept.map(flow => Record { flow, reason: :end })
+}
 
-  claim @in_records == @in_file
+// True if `carried` plus `file` equals `records` plus `kept`, in packets and in bytes.
+pub spec fn Totals.balances(self, carried: [Flow]) -> Bool {
+  carried.sum(flow => flow.packets) + @in_file.packets
+      == @in_records.packets + @kept.sum(flow => flow.packets)
+    and carried.sum(flow => flow.bytes) + @in_file.bytes
+      == @in_records.bytes + @kept.sum(flow => flow.bytes)
+}
+
+pub proof fn Totals.agree(self, carried: [Flow]) {
+  require meter.adds_up(@written_or_kept(), carried, @packets)
+
+  claim @balances(carried)
 }
 
 pub fn Totals.new() -> Totals {
   claim result.packets == [] and result.records == [] and result.files.is_empty()
+  claim result.kept == []
 
   Totals {}
 }
@@ -197,4 +221,18 @@ pub fn Totals.summary(self) -> Text {
     records: packets={@in_records.packets} bytes={@in_records.bytes} count={records}
     reasons: {by_reason.join(" ")}
     """
+}
+
+// The summary of a run that has a state, and started with the flows in `carried`.
+pub fn Totals.summary_with_state(self, carried: [Flow]) -> Text {
+  """
+    {@summary()}
+    carried: {describe_flows(carried)}
+    kept:    {describe_flows(@kept)}
+    """
+}
+
+fn describe_flows(flows: [Flow]) -> Text {
+  traffic = Traffic.of(flows)
+  "packets={traffic.packets} bytes={traffic.bytes} flows={flows.size}"
 }

@@ -1,0 +1,77 @@
+// The file that `--state` names.
+import cli
+import file_changes
+import file_details
+import io
+import ./state { Settings, State }
+
+pub type StateFile { pub readonly path: Path }
+
+// Why a run can't start from a state, or couldn't save one.
+pub type Problem =
+  | not_a_state
+  | damaged
+  | other_settings(remembered: Settings, given: Settings)
+  | unreadable(io.Error)
+  | not_saved(io.Error)
+
+pub data StateError { name: Text, problem: Problem }
+
+pub fn StateError.message(self) -> Text {
+  refusal = "can't use the state {@name}"
+  match @problem {
+    :not_a_state => "{refusal}: it isn't a state that flowmeter saved"
+    :damaged => "{refusal}: it's cut short or damaged"
+    :other_settings(remembered, given) =>
+      "{refusal}: its flows were kept with {remembered.options_unlike(given)}"
+    :unreadable(e) => "{refusal}: {e}"
+    :not_saved(e) => "can't save the state {@name}: {e}"
+  }
+}
+
+pub fn StateFile.open(name: cli.File) -> StateFile { StateFile { path: name.path() } }
+
+// Returns the state that a run with these settings starts from.
+pub fn StateFile.load(self, settings: Settings) -> State {
+  claim if succeeds { result.flows.is_empty() or result.settings == settings }
+
+  file = open_if_there(@path) else return State { settings, flows: [] }
+  contents = file.read_all() catch e { fail Problem.unreadable(e) }
+  saved = state.decode(contents) else fail Problem.damaged
+  if not saved.flows.is_empty() and saved.settings != settings {
+    fail Problem.other_settings(saved.settings, settings)
+  }
+
+  saved
+}
+
+// Looks only at the file's start, since a file of headers that's given by mistake may be huge.
+fn open_if_there(path: Path) -> io.File? {
+  {
+    file = file_details.open_regular_file(path)
+    if file.read_exact(0, state.signature.size) != state.signature.bytes {
+      fail Problem.not_a_state
+    }
+
+    file
+  } catch io.Error(e) {
+    if e.reason is :missing { none } else { fail Problem.unreadable(e) }
+  }
+}
+
+// Writes the new state beside the old one, calls `last_step`, and then puts the new one in its
+// place. If it fails, the old one is still there.
+pub fn StateFile.save<E>(self, kept: State, last_step: fn() fails E) {
+  // A durable save could fail after its rename, so the two syncs are made here.
+  file_changes.save_by_writer(@path, durable: false, (edit out) => {
+    out.add(kept.encode())
+    out.sync()
+    last_step()
+  }) catch io.Error(e) {
+    fail Problem.not_saved(e)
+  }
+
+  io.sync_parent(@path) catch e {
+    io.print_error("flowmeter: the state is saved, but a power cut could undo that: {e}")
+  }
+}
