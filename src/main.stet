@@ -39,8 +39,9 @@ fn Options.settings(self) -> Settings {
   }
 }
 
-// Only the state is ever written.
-claim never uses files except [files.read, StateFile.save]
+// Nothing is ever written but the state and its lock file.
+claim never uses files except [files.read, io.lock, StateFile.save]
+claim never uses io.lock except [StateFile.open]
 
 // Apart from help with the command line, all the output comes from one call of `meter_files`.
 claim never uses Stdout except [cli.read, cli.report, meter_files]
@@ -410,7 +411,7 @@ fn run(options: Options) -> Totals {
 
 fn run_with_state(options: Options, name: cli.File) -> Totals {
   settings = options.settings()
-  file = StateFile.open(name)
+  file = StateFile.open(name, options.files)
   carried = file.load(settings).flows.map(kept => kept.flow())
   flow_meter =
     Meter.resume(settings.table_size, settings.timeouts, carried) else fail Problem.damaged

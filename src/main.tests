@@ -1,7 +1,9 @@
 // These tests run the real main on a simulated machine.
 import random
 import u128 { U128 }
-import server/scenarios { CommandResult, read_file_bytes, run_command, start_command, write_file }
+import server/scenarios {
+  CommandResult, check_concurrent, read_file_bytes, run_command, start_command, write_file,
+}
 import ./header { FlowKey, Header }
 import ./samples { sample_key, sample_packet }
 
@@ -670,5 +672,36 @@ test "a file that isn't a whole state is refused" with scenarios {
     saved[saved.size / 2] ^= 1
     write_file("s", saved)
     expect_refusal("s", "--finish", "it's cut short or damaged")
+  })
+}
+
+test "a state that is also a FILE is refused" with scenarios {
+  with_two_files(() => {
+    expect run_command("--state s a.bin").exit_code == 0
+    expect_refusal("s", each("s", "b.bin ./s"), "it's also a FILE")
+  })
+}
+
+test "a state that another run is using is refused, until that run ends" with scenarios {
+  with_two_files(() => {
+    if each(true, false) { expect run_command("--state s a.bin").exit_code == 0 }
+    before = read_file_bytes("s")
+    first = start_command("--state s -")
+    first.type_bytes(host_header(1, 5, 40))
+    expect first.wait_for_exit(1s) is none
+    expect_refusal("s", "b.bin", "another run is using it")
+    expect run_command("--state other b.bin").exit_code == 0
+
+    first.signal(:kill)
+    expect first.wait_for_exit(1s) is not none
+    expect read_file_bytes("s") == before
+    expect run_command("--state s b.bin").exit_code == 0
+  })
+}
+
+test "two runs at once on one state act as if they took turns" with scenarios {
+  with_two_files(() => {
+    if each(true, false) { expect run_command("--state s a.bin").exit_code == 0 }
+    check_concurrent("--state s a.bin", "--state s b.bin", busy: ["another run is using it"])
   })
 }

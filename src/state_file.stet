@@ -1,18 +1,21 @@
 // The file that `--state` names.
 import cli
-import file_changes
+import file_changes { Writer }
 import file_details
 import io
 import ./state { Settings, State }
 
-pub type StateFile { pub readonly path: Path }
+// No other run can open the same file until this is dropped, or its process ends.
+pub type StateFile { path: Path, lock: io.Lock }
 
 // Why a run can't start from a state, or couldn't save one.
 pub type Problem =
+  | in_use
+  | is_an_input
   | not_a_state
   | damaged
   | other_settings(remembered: Settings, given: Settings)
-  | unreadable(io.Error)
+  | inaccessible(io.Error)
   | not_saved(io.Error)
 
 pub data StateError { name: Text, problem: Problem }
@@ -20,23 +23,43 @@ pub data StateError { name: Text, problem: Problem }
 pub fn StateError.message(self) -> Text {
   refusal = "can't use the state {@name}"
   match @problem {
+    :in_use => "{refusal}: another run is using it"
+    :is_an_input => "{refusal}: it's also a FILE"
     :not_a_state => "{refusal}: it isn't a state that flowmeter saved"
     :damaged => "{refusal}: it's cut short or damaged"
     :other_settings(remembered, given) =>
       "{refusal}: its flows were kept with {remembered.options_unlike(given)}"
-    :unreadable(e) => "{refusal}: {e}"
+    :inaccessible(e) => "{refusal}: {e}"
     :not_saved(e) => "can't save the state {@name}: {e}"
   }
 }
 
-pub fn StateFile.open(name: cli.File) -> StateFile { StateFile { path: name.path() } }
+// The lock is on a file beside the state, since the state may be missing, and a save replaces it.
+pub fn StateFile.open(name: cli.File, inputs: [cli.FileOrDash]) -> StateFile {
+  // A run that names it by a link has to take the same lock.
+  path = file_details.resolve_link(name.path()) catch e { fail Problem.inaccessible(e) }
+
+  // This comes first so that no lock file is left beside something that isn't a state.
+  _ = open_if_there(path)
+  lock = io.lock("{path}.lock", wait: 0s) catch e {
+    fail if e.reason is :busy { Problem.in_use } else { Problem.inaccessible(e) }
+  }
+
+  if inputs.any(input => is_same_file(path, input)) { fail Problem.is_an_input }
+  StateFile { path, lock }
+}
+
+fn is_same_file(path: Path, input: cli.FileOrDash) -> Bool {
+  // An input that can't be looked at can't be opened either, which fails the run in its turn.
+  io.is_same_file(path, input.path() else "/dev/stdin") catch _ { false }
+}
 
 // Returns the state that a run with these settings starts from.
 pub fn StateFile.load(self, settings: Settings) -> State {
   claim if succeeds { result.flows.is_empty() or result.settings == settings }
 
   file = open_if_there(@path) else return State { settings, flows: [] }
-  contents = file.read_all() catch e { fail Problem.unreadable(e) }
+  contents = file.read_all() catch e { fail Problem.inaccessible(e) }
   saved = state.decode(contents) else fail Problem.damaged
   if not saved.flows.is_empty() and saved.settings != settings {
     fail Problem.other_settings(saved.settings, settings)
@@ -55,13 +78,22 @@ fn open_if_there(path: Path) -> io.File? {
 
     file
   } catch io.Error(e) {
-    if e.reason is :missing { none } else { fail Problem.unreadable(e) }
+    if e.reason is :missing { none } else { fail Problem.inaccessible(e) }
   }
 }
 
 // Writes the new state beside the old one, calls `last_step`, and then puts the new one in its
 // place. If it fails, the old one is still there.
 pub fn StateFile.save<E>(self, kept: State, last_step: fn() fails E) {
+  claim never uses files except [
+    file_changes.save_by_writer,
+    Writer.add,
+    Writer.sync,
+    io.sync_parent,
+    last_step,
+  ]
+  claim before file_changes.save_by_writer(path, _, _) { path.bytes == @path.bytes }
+
   // A durable save could fail after its rename, so the two syncs are made here.
   file_changes.save_by_writer(@path, durable: false, (edit out) => {
     out.add(kept.encode())
