@@ -4,6 +4,7 @@ import u128 { U128 }
 import server/scenarios {
   CommandResult, check_concurrent, read_file_bytes, run_command, start_command, write_file,
 }
+import ./flow { Flow }
 import ./header { FlowKey, Header }
 import ./samples { sample_key, sample_packet }
 
@@ -703,5 +704,109 @@ test "two runs at once on one state act as if they took turns" with scenarios {
   with_two_files(() => {
     if each(true, false) { expect run_command("--state s a.bin").exit_code == 0 }
     check_concurrent("--state s a.bin", "--state s b.bin", busy: ["another run is using it"])
+  })
+}
+
+// Up to a dozen headers of a few flows, which go on from the time `now`. Some are late, or from far
+// in the future, and with `has_damage` some are rejected.
+fn random_file(edit rng: random.Rng, edit now: Int, has_damage: Bool) -> List<u8> {
+  var contents = List<u8>()
+  for _ in 0..rng.below(13) {
+    now += rng.below(2)
+    second = match rng.below(20) {
+      0 => 0
+      1 => 80_000
+      2..=7 => now - rng.below(9)
+      else => now
+    }
+
+    packet = sample_packet(u16(rng.below(5)), second * 1s, u32(rng.below(1500)))
+    contents.append(if has_damage and rng.below(5) == 0 { bad_header(0) } else { packet.encode() })
+  }
+
+  if has_damage and rng.below(4) == 0 { contents.extend(bad_header(0)[..20]) }
+  contents
+}
+
+// The packets and bytes on the line of the totals that has this label.
+fn traffic_in(stderr: Str, label: Str) -> [Int; 2] {
+  line = stderr.lines().first_where(line => line.starts_with(label)) else panic("no {label}")
+  numbers = line.words().filter_map(word => word.cut('=').1?.to_int())
+  [numbers[0], numbers[1]]
+}
+
+test "however files are shared among runs, the records are those of one run" (
+  seed: Int,
+  slots: FewSlots,
+  idle: FewSeconds,
+  active: FewSeconds,
+  has_damage: Bool,
+  keep_going: Bool,
+) with scenarios {
+  var rng = random.new(seed), now = 10
+  var options = "--table-size {slots} --idle-timeout {idle}s --active-timeout {active}s"
+  if keep_going { options.add(" --keep-going") }
+  files = List.filled_by(6, _ => random_file(edit rng, edit now, has_damage))
+
+  // The last run may have no files.
+  var runs: List<Text> = [""]
+  for at in 0..files.size {
+    runs[runs.size - 1].add(" f{at}")
+    if rng.below(3) > 0 { runs.push("") }
+  }
+
+  runs[runs.size - 1].add(" --finish")
+  with_file(files.join([]), () => {
+    for at, contents in files { write_file("f{at}", contents) }
+    var csv = csv_of([]), kept = [0, 0], exit_code = 0
+    for arguments in runs {
+      outcome = run_command("--state s {options}{arguments}")
+      csv.add(outcome.stdout.strip_prefix(report.column_names) else panic("no column names"))
+      exit_code = max(exit_code, outcome.exit_code)
+
+      carried = traffic_in(outcome.stderr, "carried:")
+      expect carried == kept
+      kept = traffic_in(outcome.stderr, "kept:")
+      (file, records) =
+        (traffic_in(outcome.stderr, "file:"), traffic_in(outcome.stderr, "records:"))
+      for at in 0..2 { expect carried[at] + file[at] == records[at] + kept[at] }
+    }
+
+    whole = run_command("{options} f0 f1 f2 f3 f4 f5")
+    expect csv == whole.stdout and exit_code == whole.exit_code and kept == [0, 0]
+    if not has_damage { expect whole == run_command("{options} in") }
+  })
+}
+
+test "a stop writes the carried flows too, and only later ones are kept" with scenarios {
+  with_two_files(() => {
+    write_file("bad", concat([version_9_header(), version_9_header()]))
+    expect run_command("--state s a.bin").exit_code == 0
+    stopped = run_command("--state s bad b.bin")
+    expect stopped.exit_code == 3 and stopped.stderr.ends_with("packets=2 bytes=80 flows=2\n")
+    expect stopped.stdout
+      == csv_of([host_line(2, 1, 1, "1,80,end"), host_line(1, 0, 2, "2,1460,end")])
+
+    last = run_command("--state s bad")
+    expect last.exit_code == 3 and last.stderr.ends_with("packets=0 bytes=0 flows=0\n")
+    expect last.stdout == csv_of([host_line(3, 3, 3, "1,40,end"), host_line(1, 4, 4, "1,40,end")])
+  })
+}
+
+test "a state holds nothing of ended flows" with scenarios {
+  with_two_files(() => {
+    write_file("earlier", concat([host_header(7, 9, 99), version_9_header(), version_9_header()]))
+    expect run_command("--state with earlier a.bin").exit_code == 3
+    expect run_command("--state without a.bin").exit_code == 0
+    expect read_file_bytes("with") == read_file_bytes("without")
+  })
+}
+
+test "a state whose flows don't fit its own settings is refused" with scenarios {
+  flows = [1, 2].map(source_port => KeptFlow.of(Flow.of(sample_packet(u16(source_port), 0s), 0)))
+  settings = Settings { table_size: 1, timeouts: Timeouts { idle: 15s, active: 30m } }
+  with_two_files(() => {
+    write_file("s", State { settings, flows }.encode())
+    expect_refusal("s", "a.bin --table-size 1", "it's cut short or damaged")
   })
 }
