@@ -33,6 +33,6 @@ There are none.
 - If reading or writing fails, the run stops without flushing the table or printing totals. A file that gets shorter while it's read is such a failure, and is reported as busy. If the report of a rejected header or of the stop can't be written, the records still are, and the exit code is 2 only if the totals are lost too.
 - The column names are written once the first FILE is open, so a run that can't open it prints nothing on standard output.
 - A run whose totals are lost exits with 2, so it mustn't have changed STATE. The totals are therefore printed once the new STATE is on disk, just before it takes the old one's place. If that last step fails, the run has printed totals and still exits with 2.
-- Once the new STATE has taken the old one's place, the run can't fail. If its folder then can't be synced, the run warns that a power cut could bring back the old one.
+- If STATE's folder can't be synced after a save, the old STATE is put back and the run exits with 2. If that fails too, the new one stays, so the run counts as saved, and warns that a power cut could undo it.
 - A STATE that is also one of the run's FILEs, or its standard input, is refused.
 - `--finish` leaves a STATE with no flows, and doesn't remove it. STATE doesn't remember `--keep-going`.

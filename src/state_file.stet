@@ -1,12 +1,13 @@
 // The file that `--state` names.
 import cli
-import file_changes { Writer }
+import file_changes
 import file_details
 import io
 import ./state { Settings, State }
 
-// No other run can open the same file until this is dropped, or its process ends.
-pub type StateFile { path: Path, lock: io.Lock }
+// No other run can open the same file until this is dropped, or its process ends. `previous` is
+// what was there when the lock was taken, which stays readable after it's replaced.
+pub type StateFile { path: Path, lock: io.Lock, previous: io.File? }
 
 // Why a run can't start from a state, or couldn't save one.
 pub type Problem =
@@ -46,7 +47,7 @@ pub fn StateFile.open(name: cli.File, inputs: [cli.FileOrDash]) -> StateFile {
   }
 
   if inputs.any(input => is_same_file(path, input)) { fail Problem.is_an_input }
-  StateFile { path, lock }
+  StateFile { path, lock, previous: open_if_there(path) }
 }
 
 fn is_same_file(path: Path, input: cli.FileOrDash) -> Bool {
@@ -58,7 +59,7 @@ fn is_same_file(path: Path, input: cli.FileOrDash) -> Bool {
 pub fn StateFile.load(self, settings: Settings) -> State {
   claim if succeeds { result.flows.is_empty() or result.settings == settings }
 
-  file = open_if_there(@path) else return State { settings, flows: [] }
+  file = @previous else return State { settings, flows: [] }
   contents = file.read_all() catch e { fail Problem.inaccessible(e) }
   saved = state.decode(contents) else fail Problem.damaged
   if not saved.flows.is_empty() and saved.settings != settings {
@@ -83,27 +84,38 @@ fn open_if_there(path: Path) -> io.File? {
 }
 
 // Writes the new state beside the old one, calls `last_step`, and then puts the new one in its
-// place. If it fails, the old one is still there.
+// place. If it fails, the old one is there.
 pub fn StateFile.save<E>(self, kept: State, last_step: fn() fails E) {
-  claim never uses files except [
-    file_changes.save_by_writer,
-    Writer.add,
-    Writer.sync,
-    io.sync_parent,
-    last_step,
-  ]
-  claim before file_changes.save_by_writer(path, _, _) { path.bytes == @path.bytes }
+  claim never uses files except [files.read, replace_file, io.remove, io.sync_parent, last_step]
+  claim before replace_file(path, _, _) { path.bytes == @path.bytes }
+  claim before io.remove(path, _) { path.bytes == @path.bytes }
 
-  // A durable save could fail after its rename, so the two syncs are made here.
-  file_changes.save_by_writer(@path, durable: false, (edit out) => {
-    out.add(kept.encode())
-    out.sync()
-    last_step()
-  }) catch io.Error(e) {
+  replace_file(@path, kept.encode(), last_step) catch io.Error(e) { fail Problem.not_saved(e) }
+  io.sync_parent(@path) catch e {
+    // A job repeats a run that fails, so this may fail only once the old state is back.
+    @put_back() catch _ {
+      io.print_error("flowmeter: the state is saved, but a power cut could undo that: {e}")
+      return
+    }
+
     fail Problem.not_saved(e)
   }
+}
 
-  io.sync_parent(@path) catch e {
-    io.print_error("flowmeter: the state is saved, but a power cut could undo that: {e}")
+fn StateFile.put_back(self) {
+  if @previous is some(file) {
+    replace_file(@path, file.read_all(), () => {})
+  } else {
+    io.remove(@path, durable: false)
   }
+}
+
+// This leaves it to the caller to sync the folder, so it never fails after it has replaced the
+// file.
+fn replace_file<E>(path: Path, contents: [u8], last_step: fn() fails E) {
+  file_changes.save_by_writer(path, durable: false, (edit out) => {
+    out.add(contents)
+    out.sync()
+    last_step()
+  })
 }
