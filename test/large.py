@@ -151,3 +151,22 @@ assert stopped.stderr.decode().splitlines()[len(rejected) - 1 :] == [
     f"file:    packets={PACKETS} bytes={file_bytes} rejected={len(rejected) + 1}",
     *run.stderr.splitlines()[-2:],
 ], stopped.stderr
+
+# The file is rotated into pieces, which are metered in one run, and then in a run each.
+cuts = [0, *sorted(rng.randrange(PACKETS) * LAYOUT.size for _ in range(11)), len(contents)]
+pieces = [f"piece{index}" for index in range(len(cuts) - 1)]
+for name, start, end in zip(pieces, cuts, cuts[1:]):
+    with open(name, "wb") as file:
+        file.write(contents[start:end])
+
+together = subprocess.run([os.environ["PROGRAM"], *pieces, *options], capture_output=True, text=True)
+assert (together.returncode, together.stdout) == (1, run.stdout), together.stderr
+assert together.stderr.splitlines()[-3:] == run.stderr.splitlines()[-3:], together.stderr
+
+lines = []
+for argument in *pieces, "--finish":
+    command = [os.environ["PROGRAM"], "--state", "state", argument, *options]
+    alone = subprocess.run(command, capture_output=True, text=True)
+    assert alone.returncode in (0, 1), alone.stderr
+    lines += alone.stdout.splitlines()[1:]
+assert lines == run.stdout.splitlines()[1:]
