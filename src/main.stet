@@ -100,14 +100,11 @@ fn meter_files(options: Options, take flow_meter: Meter) -> Totals {
   }
 
   claim if succeeds and options.state is not none and not options.finish {
-    result.files.any(file => file.stopped_at is not none)
-      or every record in result.records { record.reason != :end }
+    result.files.any(file => file.stopped_at is not none) or has_no_end(result.records)
   }
 
   // The table never holds more flows than the user allowed.
-  claim every Meter.count(counted, _) returned _ {
-    counted.flows.flows().size <= options.table_size
-  }
+  claim has_fit_in(options.table_size)
 
   // In a run that finishes, each evicted flow was the least recently seen, and no idle one stayed.
   claim if succeeds { has_ended_the_right_flows() }
@@ -148,6 +145,10 @@ fn meter_files(options: Options, take flow_meter: Meter) -> Totals {
     invariant if flow_meter.flows.has_oldest_first() { has_ended_the_right_flows() }
     invariant totals.packets == flow_meter.packets and totals.records == flow_meter.records
     invariant io.printed() == if at == 0 { [] } else { report.csv(totals.records) }
+    invariant if has_just_stopped() { flow_meter.flows.flows().size == 0 }
+    invariant totals.files.any(earlier => earlier.stopped_at is not none)
+      or has_no_end(totals.records)
+    invariant has_fit_in(options.table_size)
 
     var input = io.reader_or_stdin(file.path())
     if at == 0 { Stdout.write(report.column_names) }
@@ -185,6 +186,8 @@ fn meter_input(
 
   claim follows(flow_meter, options) and flow_meter.carried == old flow_meter.carried
   claim totals.files == old totals.files and totals.kept == old totals.kept
+  claim has_fit_in(options.table_size)
+  claim if has_no_end(old totals.records) { has_no_end(totals.records) }
 
   // It prints a line for each record that it adds, and nothing else.
   claim if succeeds { has_printed(old totals.records, totals.records) }
@@ -252,6 +255,7 @@ fn meter_input(
     invariant totals.packets == old totals.packets + metered.packets
     invariant totals.packets == flow_meter.packets and totals.records == flow_meter.records
     invariant has_printed(old totals.records, totals.records)
+    invariant if has_no_end(old totals.records) { has_no_end(totals.records) }
 
     offset = input.position()
     if read_header(edit input, prefix) is some(packet) {
@@ -297,6 +301,14 @@ spec fn is_right_for_file(metered: FileTotals, options: Options) -> Bool {
 
 spec fn has_just_stopped() -> Bool {
   last meter_input returned metered and metered.stopped_at is not none
+}
+
+spec fn has_fit_in(table_size: Capacity) -> Bool {
+  every Meter.count(counted, _) returned _ { counted.flows.flows().size <= table_size }
+}
+
+spec fn has_no_end(records: [Record]) -> Bool {
+  every record in records { record.reason != :end }
 }
 
 spec fn has_never_failed() -> Bool { io.Reader.fill never failed and flush_output never failed }
@@ -410,6 +422,23 @@ fn run(options: Options) -> Totals {
 }
 
 fn run_with_state(options: Options, name: cli.File) -> Totals {
+  // It starts with the flows of the state, and saves just those that are still open, in their
+  // order.
+  claim before meter_files(_, resumed) {
+    last StateFile.load returned loaded and resumed.carried == loaded.flows.map(kept => kept.flow())
+  }
+
+  claim before StateFile.save(_, saved, _) {
+    last meter_files returned metered
+      and saved.flows == metered.kept.map(flow => KeptFlow.of(flow))
+      and saved.settings == options.settings()
+  }
+
+  // The `carried` line counts the flows that the meter started with.
+  claim before Totals.summary_with_state(shown, shown_as_carried) {
+    shown.balances(shown_as_carried)
+  }
+
   settings = options.settings()
   file = StateFile.open(name, options.files)
   carried = file.load(settings).flows.map(kept => kept.flow())
@@ -444,6 +473,15 @@ fn main() -> u8 {
   }
 
   claim if run failed _ { result == 2 }
+
+  // A run that has a state exits with 2 if it hasn't saved it, and only then.
+  claim every cli.read<Options>(_, _, _, _, _) returned options {
+    if options.state is none {
+      StateFile.save never called
+    } else {
+      (result == 2) == StateFile.save never returned _
+    }
+  }
 
   options = cli.read<Options>("flowmeter") catch e { return cli.report(e) }
   totals = run(options) catch e {

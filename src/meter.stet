@@ -213,6 +213,7 @@ pub fn Meter.flush(edit self) -> List<Record> {
   claim every record in result { lasts_at_most(record.flow, @timeouts.active) }
   claim every record in result { record.reason == :end }
   claim @flows.flows().size == 0 and @timeouts == old @timeouts
+  claim result.size == (old @flows).flows().size
   claim @carried == old @carried and @packets == old @packets and @records == old @records + result
   claim covers(@records, @carried, @packets) and adds_up(@records, @carried, @packets)
 
@@ -226,6 +227,7 @@ pub fn Meter.flush(edit self) -> List<Record> {
     }
 
     invariant moves_to(records, @flows, old @flows)
+    invariant records.size + @flows.flows().size == (old @flows).flows().size
     invariant if @flows.has_oldest_first() { (old @flows).has_oldest_first() }
 
     records.push(end_oldest(edit @flows, :end))

@@ -89,6 +89,9 @@ pub fn StateFile.save<E>(self, kept: State, last_step: fn() fails E) {
   claim never uses files except [files.read, replace_file, io.remove, io.sync_parent, last_step]
   claim before replace_file(path, _, _) { path.bytes == @path.bytes }
   claim before io.remove(path, _) { path.bytes == @path.bytes }
+  claim if succeeds {
+    any replace_file(_, contents, _) returned _ { contents == kept.encode() }
+  }
 
   replace_file(@path, kept.encode(), last_step) catch io.Error(e) { fail Problem.not_saved(e) }
   io.sync_parent(@path) catch e {
