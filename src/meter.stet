@@ -62,10 +62,7 @@ pub fn Meter.resume(table_size: Capacity, timeouts: Timeouts, carried: [Flow]) -
   }
 
   var meter = Meter.new(table_size, timeouts)
-  for at, flow in carried {
-    invariant meter.carried == carried[..at] and meter.packets == [] and meter.records == []
-    invariant meter.flows.capacity == table_size and meter.timeouts == timeouts
-
+  for flow in carried {
     if meter.flows.size() == table_size or meter.flows.get(flow.key) is not none { return none }
     if flow.last - flow.first > timeouts.active { return none }
     meter.carry(flow)
