@@ -1,4 +1,4 @@
-// flowmeter FILE...
+// flowmeter [--state STATE] FILE...
 //
 // Reads packet headers, writes flow records to standard output and the totals to standard error.
 import cli
@@ -425,7 +425,9 @@ fn run_with_state(options: Options, name: cli.File) -> Totals {
   // It starts with the flows of the state, and saves just those that are still open, in their
   // order.
   claim before meter_files(_, resumed) {
-    last StateFile.load returned loaded and resumed.carried == loaded.flows.map(kept => kept.flow())
+    last StateFile.load returned loaded
+      and resumed.carried == loaded.flows.map(kept => kept.flow())
+      and (loaded.flows.is_empty() or loaded.settings == options.settings())
   }
 
   claim before StateFile.save(_, saved, _) {
