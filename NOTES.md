@@ -34,5 +34,6 @@ There are none.
 - The column names are written once the first FILE is open, so a run that can't open it prints nothing on standard output.
 - A run whose totals are lost exits with 2, so it mustn't have changed STATE. The totals are therefore printed once the new STATE is on disk, just before it takes the old one's place. If that last step fails, the run has printed totals and still exits with 2.
 - If STATE's folder can't be synced after a save, the old STATE is put back and the run exits with 2. If that fails too, the new one stays, so the run counts as saved, and warns that a power cut could undo it.
+- A report names a FILE as it was given, except that control characters and bytes that aren't UTF-8 are escaped.
 - A STATE that is also one of the run's FILEs, or its standard input, is refused.
 - `--finish` leaves a STATE with no flows, and doesn't remove it. STATE doesn't remember `--keep-going`.

@@ -1,14 +1,15 @@
 # flowmeter
 
-Builds flow records from a file of packet headers, in a flow table of fixed size. A flow is the packets that share an IP version, source and destination addresses and ports, and a protocol.
+Builds flow records from files of packet headers, in a flow table of fixed size. A flow is the packets that share an IP version, source and destination addresses and ports, and a protocol.
 
 ## Running it
 
 Build it with `stet release -o out/flowmeter`.
 
-    out/flowmeter [--table-size 65536] [--idle-timeout 15s] [--active-timeout 30m] [--keep-going] FILE
+    out/flowmeter [--table-size 65536] [--idle-timeout 15s] [--active-timeout 30m] [--keep-going]
+                  [--state STATE [--finish]] FILE...
 
-Those are the defaults. A FILE of `-` is standard input. Records go to standard output as CSV, and totals to standard error. This meters three packets that Python makes up:
+Those are the defaults. A FILE of `-` is standard input, and has to be the only one. Records go to standard output as CSV, and totals to standard error. This meters three packets that Python makes up:
 
 ```sh
 python3 - <<'END' | out/flowmeter -
@@ -34,9 +35,46 @@ reasons: idle=1 active=0 evicted=0 end=1
 | `idle` | the flow had no packets for longer than the idle timeout |
 | `active` | its next packet would have made it span longer than the active timeout, and starts a new record |
 | `evicted` | a new flow needed a slot in a full table, and this was the least recently seen |
-| `end` | the file ended, or two rejected headers in a row stopped the run |
+| `end` | the last file ended and the run keeps no flows, or two rejected headers in a row stopped a file |
 
-The exit code is 0 if every header was metered, 1 if some were rejected and skipped, 3 if two rejected headers in a row stopped the run, and 2 for a wrong command line or a failure to read or write, even after such a stop. If the output's reader goes away, as with `| head`, the run ends quietly with 141. Memory depends on the number of flows in the table, at roughly 340 bytes each, and not on the size of the file. After time has gone back by more than the idle timeout, a flow can take about twice that.
+The exit code is 0 if every header was metered, 1 if some were rejected and skipped, 3 if two rejected headers in a row stopped a file, and 2 for a wrong command line, a refused STATE or a failure to read or write, even after such a stop. If the output's reader goes away, as with `| head`, the run ends quietly with 141. Memory depends on the number of flows in the table, at roughly 340 bytes each, and not on the size of the files. After time has gone back by more than the idle timeout, a flow can take about twice that. `--state` adds up to about 180 bytes for each.
+
+## Rotated files
+
+Several FILEs are opened in turn, in the order given. They share one table, one line of column names and one set of totals, so a flow goes on from one file to the next. Each file's headers and offsets start at its own first byte, and the reports of its rejections and its stop begin `flowmeter: NAME: `. One that can't be read fails the run.
+
+`--state STATE` does the same across runs. The run starts with the flows kept in the file STATE, or none if it's missing, and after the last FILE it keeps the open flows there instead of writing them. `--finish` writes them as `end` and keeps none, and needs no FILE. However the files are shared among runs, the records are those of one run on them all.
+
+Two more lines of totals count the flows that the run started with, and those that it kept. `carried` plus `file` equals `records` plus `kept`.
+
+    carried: packets=3 bytes=1520 flows=2
+    kept:    packets=1 bytes=40 flows=1
+
+A run that exits with 0, 1 or 3 has saved STATE. One that exits with 2 or 141 has left it as it was, so discard its output, even if that includes totals, and repeat it. This job meters each file as it's closed. Have the probe move the file into closed/, under a name that sorts by time, and then run the job:
+
+```sh
+#!/bin/sh
+mkdir -p records metered
+for file in closed/*.bin; do
+  [ -e "$file" ] || break
+  part=records/part.$$
+  out/flowmeter --state meter.state "$file" > "$part"
+  case $? in
+    0 | 1 | 3) mv "$part" "records/$(basename "$file" .bin).csv" && mv "$file" metered/ || exit ;;
+    2 | 141) rm "$part"; exit 1 ;;  # The next job starts with this file.
+    *) echo "killed while metering $file, which may have been counted" >&2; exit 1 ;;
+  esac
+done
+```
+
+When the probe is shut down, `out/flowmeter --state meter.state --finish` writes the last flows.
+
+A STATE is refused, with exit code 2 and nothing on standard output, if:
+
+- it holds flows that were kept with another table size or timeout. The message gives the options to use. A STATE with no flows takes any.
+- it's cut short or damaged, or isn't a state at all, such as an empty file.
+- it's also one of the FILEs.
+- another run is using it. The lock is on an empty file, STATE.lock, which stays afterward and belongs to the user who first ran the command. A killed run doesn't keep the lock, so there's no need to remove that file, and removing it during a run would let another in.
 
 ## The file
 
@@ -53,19 +91,21 @@ It is a run of 50-byte headers, with nothing before or between them. Numbers are
 | 45 | 1 | protocol |
 | 46 | 4 | length of the packet in bytes |
 
-A header is rejected if it is cut short, has another IP version, has an IPv4 address of more than 32 bits, or has a time after the year 9999. Each one is reported with its offset and left out of the byte totals. If it has no other next to it, the run goes on.
+A header is rejected if it is cut short, has another IP version, has an IPv4 address of more than 32 bits, or has a time after the year 9999. Each one is reported with its offset and left out of the byte totals. If it has no other next to it in its file, the run goes on.
 
-**Two rejected headers in a row stop the run,** whatever they were rejected for, and even if the second is the file's last. That's how a file looks once it has lost bytes, and nothing in it says where its headers begin again. Both are reported, and then this, with the offset of the first:
+**Two rejected headers in a row stop their file,** whatever they were rejected for, and even if the second is the file's last. That's how a file looks once it has lost bytes, and nothing in it says where its headers begin again. Both are reported, and then this, with the offset of the first:
 
     flowmeter: stopped at byte 100, after two rejected headers in a row
 
-Nothing after them is metered, reported or counted, and the run doesn't wait for the rest of a pipe. The open flows are written as `end`. The totals cover the input up to the stop, with both headers in `rejected`.
+Nothing after them in that file is metered, reported or counted, and the run doesn't wait for the rest of a pipe. All the open flows are written as `end`, even with `--state`, and any next FILE is read. The totals cover the file up to the stop, with both headers in `rejected`.
 
 `--keep-going` turns the stop off, so every rejected header is reported and skipped, and the exit code is 1. It's for a file whose damage moved nothing, such as a block of zeros. **If the file has lost or gained bytes, it can make up records.** All the later headers are then read from the wrong place, and those that pass as valid give false addresses, times and byte counts, often huge ones. They go into the totals, and can end real flows as `idle`.
 
 ## Limits
 
-- **Some damage passes as valid.** A header has no checksum, so one that is half one packet and half another, or has a changed byte in its time, addresses or length, can be metered as a real packet. Its record may have false addresses or a huge byte count. That can happen to the header where bytes were lost, just before a stop, and to any misplaced header that passes before two in a row have been rejected. If the bytes that were lost are a multiple of 50, the later headers stay in place, so the run isn't stopped and may exit with 0. Nor is it stopped by a loss so near the end that only one header is rejected.
+- **A file that's given twice is counted twice,** in one run or in two. STATE doesn't remember which files it has seen.
+- **A killed run may or may not have saved STATE.** It leaves the old one or the new one, whole, and the new one only if all its records were written. To be able to repeat such a run, copy STATE first and put the copy back. The records aren't synced to disk, so a power cut can lose some that STATE no longer has.
+- **Some damage passes as valid.** A header has no checksum, so one that is half one packet and half another, or has a changed byte in its time, addresses or length, can be metered as a real packet. Its record may have false addresses or a huge byte count. That can happen to the header where bytes were lost, just before a stop, and to any misplaced header that passes before two in a row have been rejected. If the bytes that were lost are a multiple of 50, the later headers stay in place, so the file isn't stopped and may exit with 0. Nor is it stopped by a loss so near the end that only one header is rejected.
 - **Timestamps may go backward,** and no header is rejected for a jump in time. One from far in the future looks like a long silence, so it may end every open flow as `idle`.
 - **A file should come from one clock.** Merging probes whose clocks differ may split flows into more records, though each packet is still counted once.
 - **A file is read up to the size that it had when it was opened.** Packets that are added later are left out, with no warning.
@@ -74,25 +114,30 @@ Nothing after them is metered, reported or counted, and the run doesn't wait for
 
 ## What's proved
 
-These hold for every input and every choice of options. The proofs trust what std claims of its own functions, and assume that the file doesn't change while it's read.
+These hold for every input and every choice of options. The proofs trust what std claims of its own functions, and assume that no FILE changes during the run.
 
 Of a run that finishes:
 
-- It stops at the first two rejected headers in a row. If there are none, or with `--keep-going`, it reads the whole input. The lines below are about the input up to that stop.
-- Each header is read once, and is counted in the `file` totals as a packet or as rejected.
+- It reads the FILEs in the order given, each up to its first two rejected headers in a row. If there are none, or with `--keep-going`, it reads the whole file. The lines below are about the files up to those stops.
+- Each header is read once, and is counted as a packet or as rejected.
 - The output is the column names and a line for each record, and all of it has been flushed.
-- Each packet is in exactly one printed record, of its own flow. A record's packets and bytes are those of its packets, and its `first` and `last` are their earliest and latest times.
-- Each flow's records add up to its packets, and the `records` totals of packets and bytes equal the `file` totals.
-- The exit code is 2 if writing the totals fails. Otherwise it's 3 if the run was stopped, 1 if a header was rejected, or else 0.
+- Each packet and each carried flow is in exactly one printed record or kept flow, with the same addresses, ports and protocol. Its packets and bytes are those of what went into it, and its `first` and `last` are their earliest and latest times.
+- `carried` plus `file` equals `records` plus `kept`, in packets and in bytes, and the same goes for each flow by itself.
+- No flow outlasts a stop, and none is kept without `--state` or with `--finish`. A run that keeps flows writes none as `end` unless a file was stopped.
+- The exit code is 2 if writing the totals or saving STATE fails. Otherwise it's 3 if a file was stopped, 1 if a header was rejected, or else 0.
 
 Of every run:
 
-- Without `--keep-going`, after two rejected headers in a row, it doesn't ask for another header.
-- The meter uses the table size, the timeouts and the `--keep-going` of the command line, and the table never holds more flows than `--table-size`.
-- No record spans longer than the active timeout, even if packets are out of order.
+- Without `--keep-going`, after two rejected headers in a row, it doesn't ask for another header from that file.
+- The meter uses the table size, the timeouts and the `--keep-going` of the command line, and the table never holds more flows than `--table-size`, carried ones included.
+- No record spans longer than the active timeout, even if packets are out of order or its flow was carried.
 - A flow is ended only if the reason in its record is true. For `evicted`, that means that the table was full and the packet's key wasn't in it. For `idle`, it goes by the time of the packet in hand, so one wrong timestamp can end flows that are still busy.
 - A packet never joins a flow that it's more than the idle timeout away from.
-- Once reading or flushing the output has failed, the table isn't flushed, no totals are printed, and the exit code is 2. A closed pipe ends the run before that, with 141.
+- Once opening a FILE, reading it or flushing the output has failed, the table isn't flushed, no totals are printed, STATE isn't saved, and the exit code is 2. A closed pipe ends the run before that, with 141.
+- The meter starts with just the flows that were loaded from STATE, and only if they were kept with the same table size and timeouts.
+- STATE is saved only after all the records have been flushed, and with just the kept flows and those three settings. Apart from that save and taking the lock, nothing writes to a file.
+- With `--state`, the exit code is 0, 1 or 3 if that save succeeded, and otherwise 2. Reading STATE from the disk, and what a failed save leaves there, are only tested.
+- A state's bytes read back as the state that was written, and are refused if any one of them is changed.
 - Decoding yields every field of a valid header, and rejects any other header whole.
 - A record's line has ten columns, which parse back to its times, addresses, ports, protocol, counts and reason. The addresses parse back to the bytes that the header had.
 
@@ -102,7 +147,7 @@ A decoded header that is encoded again gives the same 50 bytes, though only the 
 
 std's `lru` keeps the flows in order, but claims nothing about that order. So the table checks each flow that it updates or removes, and panics if that flow was passed over. The panic may come after a wrong record has been printed. Given that check, these are proved of a run that finishes:
 
-- Each evicted flow was the least recently seen.
+- Each evicted flow was the least recently seen, counting the carried flows as seen first, in their order.
 - A flow is written as soon as a packet shows it to be idle. If time has gone backward, it may wait, but only behind a less recently seen flow that is neither idle nor from the future.
 
 Counters are checked for overflow, which would take 2^63 packets.
@@ -111,6 +156,8 @@ Counters are checked for overflow, which would take 2^63 packets.
 
 - That the order check never fires, and the order in which idle flows and the final flush are written. The whole command is compared with simple models, on packets in order of time and out of it, and on a file of 300,000 packets.
 - That a stopped run exits while its pipe is still open.
+- That runs on one STATE give the records of one run, in the same order, and of the joined files. This is tried on random files, with late packets and damage, and on the large one.
+- That a run that is refused, fails or is killed leaves STATE as it should, with a kill, a power cut or a disk error at each step of a save. Also the lock, which files the save and the lock use, and that a STATE is refused if it's cut short, isn't a state or is a FILE.
 - The options' names and defaults, opening FILE, and the exit code for a wrong command line.
 - The names of the columns.
-- The text on standard error, including the reports of rejected headers and of the stop, and the counts of records and of reasons.
+- The text on standard error, including the reports of rejected headers, stops and refusals, and the counts of rejected headers, records, reasons and flows.
