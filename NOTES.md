@@ -2,23 +2,24 @@
 
 ## Open questions about the spec
 
-There are none.
+- **May a record be longer than the active timeout after `--retune` has shortened it?** The ticket says that a retuned run isn't refused for its timeouts, and the spec that no record spans longer than the active timeout. A kept flow that already spans longer than the new value can't meet both: STATE has only its sums, so it can't be split. For now rule 2 wins, and such a run is refused, with the shortest timeout that would do. So where some flows are always long, a much shorter active timeout still takes `--finish` first. The alternative is to write just those flows at once as `active`, and let rule 2 judge them by the old timeout.
 
 ## Rules that must always hold
 
 1. Every packet's bytes are counted in exactly one record, of its own flow, which a later run writes if the flow is kept in STATE. So in a run that finishes, `carried` plus `file` equals `records` plus `kept`, in packets and in bytes. If a file is stopped, that goes for its packets before the stop.
-2. No record covers a span longer than the active timeout, even if its flow was carried.
-3. The table never holds more flows than its size, carried ones included.
+2. No record covers a span longer than the active timeout, even if its flow was carried. That's the timeout of the run that writes it, also after `--retune`.
+3. The table never holds more flows than its size, carried ones included, even if `--retune` has made it smaller.
 4. A flow is never cut short without cause: it went idle, it ran too long, its slot was needed, a file was stopped, or the last file ended in a run that keeps no flows.
 5. When a slot is needed, the least recently seen flow goes first.
 6. A header is decoded whole or rejected whole.
 7. An address that is read from a header and written back gives the same bytes.
 8. Without `--keep-going`, nothing that comes after two rejected headers in a row in the same file reaches a record or the totals, and such a run never exits with 0 or 1.
 9. Nothing else stops a file: a rejected header with no other next to it in its file costs only itself.
-10. However the same files, in the same order, are shared among runs on one new STATE, the last with `--finish`, the records and their order are those of one run on them all. If no header is rejected, they're also those of the files joined into one.
+10. However the same files, in the same order, are shared among runs with the same options on one new STATE, the last with `--finish`, the records and their order are those of one run on them all. If no header is rejected, they're also those of the files joined into one.
 11. A run that exits with 0, 1 or 3 has saved STATE, and one that fails or is refused never changes it. A killed run leaves the old STATE or the new one, whole, and the new one only if all its records were written.
 12. No run changes a FILE.
 13. STATE holds nothing of ended flows.
+14. A run without `--state` writes no file. One with it changes only STATE and its lock. The new STATE is written under a hidden name beside it and then renamed, since rule 11 needs that.
 
 ## Other rules
 
@@ -36,4 +37,8 @@ There are none.
 - If STATE's folder can't be synced after a save, the old STATE is put back and the run exits with 2. If that fails too, the new one stays, so the run counts as saved, and warns that a power cut could undo it.
 - A report names a FILE as it was given, except that control characters and bytes that aren't UTF-8 are escaped.
 - A STATE that is also one of the run's FILEs, or its standard input, is refused.
-- `--finish` leaves a STATE with no flows, and doesn't remove it. STATE doesn't remember `--keep-going`.
+- If `--retune` leaves fewer slots than there are kept flows, the least recently seen are written as `evicted`, right after the column names, until the rest fit. That comes before any packet, so it goes even for flows that the first packet would show to be idle, and for a run with `--finish` or with no FILE.
+- A new idle or active timeout ends no flow until a packet comes. A carried flow isn't split at gaps that it already has.
+- `--retune` doesn't excuse a STATE whose flows don't fit the values that it remembers, which is refused as damaged.
+- A STATE.lock that is a link to a missing file is refused, since taking the lock would create that file.
+- `--finish` leaves a STATE with no flows, and doesn't remove it. STATE doesn't remember `--keep-going` or `--retune`.
