@@ -1,4 +1,5 @@
 // These tests run the real main on a simulated machine.
+import codec
 import random
 import sim
 import u128 { U128 }
@@ -805,11 +806,32 @@ test "a state holds nothing of ended flows" with scenarios {
 }
 
 test "a state whose flows don't fit its own settings is refused" with scenarios {
-  flows = [1, 2].map(source_port => KeptFlow.of(Flow.of(sample_packet(u16(source_port), 0s), 0)))
-  settings = Settings { table_size: 1, timeouts: Timeouts { idle: 15s, active: 30m } }
+  (one, two) = (kept_flow(1, 0s), kept_flow(2, 0s))
+  flows: List<KeptFlow> = each([one, two, kept_flow(3, 0s)], [kept_flow(1, 30m + 1us)], [one, one])
+  settings = Settings { table_size: 2, timeouts: Timeouts { idle: 15s, active: 30m } }
   with_two_files(() => {
     write_file("s", State { settings, flows }.encode())
-    expect_refusal("s", "a.bin --table-size 1", "it's cut short or damaged")
+    expect_refusal("s", "a.bin --table-size 2", "it's cut short or damaged")
+  })
+}
+
+fn kept_flow(source_port: u16, span: Duration) -> KeptFlow {
+  KeptFlow.of(Flow.of(sample_packet(source_port, 0s), 0).plus(sample_packet(source_port, span), 0))
+}
+
+// The first version that had `--state` saved this for a.bin, with a table of two slots.
+const first_version_state = """
+  666c6f776d657465722073746174650a820e13eeab82d3cd30f00282920c5a401ac0e1e41b00d2496ba2050263
+  c09079a0b5b5f8bb011e00401f18240a06868a2f1732309661d6e6e89dfe19307562001b0200000a183562001b
+  0900000ac00dd70618501e00401f18240a06021e00401e18240a06868a2f1732309661d6e6e89dfe1930756200
+  1b0100000a185062001b0900000ac00dd70619b4051e00402018240a0607588e51
+  """
+
+test "a state that an earlier version saved still opens" with scenarios {
+  with_two_files(() => {
+    write_file("s", codec.from_hex(first_version_state.replace("\n", "")) else panic("not hex"))
+    expect run_command("--state s --table-size 2 --finish").stdout
+      == csv_of([host_line(2, 1, 1, "1,80,end"), host_line(1, 0, 2, "2,1460,end")])
   })
 }
 

@@ -66,6 +66,7 @@ pub fn StateFile.load(self, settings: Settings) -> State {
     fail Problem.other_settings(saved.settings, settings)
   }
 
+  if not saved.fits_its_settings() { fail Problem.damaged }
   saved
 }
 
