@@ -45,7 +45,7 @@ claim never uses io.lock except [StateFile.open]
 
 // Apart from help with the command line, all the output comes from one call of `meter_files`.
 claim never uses Stdout except [cli.read, cli.report, meter_files]
-claim before meter_files(_, _) { meter_files never called }
+claim before meter_files(_, _, _) { meter_files never called }
 
 // Every packet goes to a meter that has the table size and the timeouts of the command line.
 claim before Meter.count(counting, _) {
@@ -53,7 +53,7 @@ claim before Meter.count(counting, _) {
 }
 
 // Only the command line can choose the files, or turn off the stop.
-claim before meter_files(used, _) {
+claim before meter_files(used, _, _) {
   last cli.read<Options>(_, _, _, _, _) returned options and identical(used, options)
 }
 
@@ -63,12 +63,13 @@ spec fn follows(flow_meter: Meter, options: Options) -> Bool {
     and flow_meter.timeouts.active == options.active_timeout
 }
 
-// Meters each file in its turn, and then writes or keeps the flows that are left.
+// Meters each file in its turn, and then writes or keeps the flows that are left. `evicted` is
+// the records that the meter started with.
 //
 // It holds only the table in memory, so the files can be any size.
-fn meter_files(options: Options, take flow_meter: Meter) -> Totals {
+fn meter_files(options: Options, take flow_meter: Meter, evicted: [Record]) -> Totals {
   proved require follows(flow_meter, options)
-  proved require flow_meter.packets == [] and flow_meter.records == []
+  proved require flow_meter.packets == [] and flow_meter.records == evicted
 
   spec carried = (old flow_meter).carried
 
@@ -151,14 +152,14 @@ fn meter_files(options: Options, take flow_meter: Meter) -> Totals {
     invariant has_fit_in(options.table_size)
 
     var input = io.reader_or_stdin(file.path())
-    if at == 0 { Stdout.write(report.column_names) }
+    if at == 0 { start_output(evicted, edit totals) }
     prefix = if options.files.size > 1 { "flowmeter: {file.text()}" } else { "flowmeter" }
     metered = meter_input(edit input, prefix, options, edit flow_meter, edit totals)
     if metered.stopped_at is not none { write_records(flow_meter.flush(), edit totals) }
     totals.files.push(metered)
   }
 
-  if options.files.is_empty() { Stdout.write(report.column_names) }
+  if options.files.is_empty() { start_output(evicted, edit totals) }
   open = flow_meter.flush()
   if options.state is none or options.finish {
     write_records(open, edit totals)
@@ -360,6 +361,11 @@ spec fn up_to_stop(file: [u8], stop: Int?) -> [u8] {
   file.first_items(at + 2 * header.size)
 }
 
+fn start_output(evicted: [Record], edit totals: Totals) {
+  Stdout.write(report.column_names)
+  write_records(evicted, edit totals)
+}
+
 // This calls `Stdout.write` itself, since a claim can't see what's printed through a callback.
 fn write_records(records: [Record], edit totals: Totals) {
   claim io.printed() == records.flat_map(record => report.line_of(record))
@@ -416,7 +422,7 @@ fn run(options: Options) -> Totals {
   }
 
   settings = options.settings()
-  totals = meter_files(options, Meter.new(settings.table_size, settings.timeouts))
+  totals = meter_files(options, Meter.new(settings.table_size, settings.timeouts), evicted: [])
   print_totals(totals.summary())
   totals
 }
@@ -424,7 +430,7 @@ fn run(options: Options) -> Totals {
 fn run_with_state(options: Options, name: cli.File) -> Totals {
   // It starts with the flows of the state, and saves just those that are still open, in their
   // order.
-  claim before meter_files(_, resumed) {
+  claim before meter_files(_, resumed, _) {
     last StateFile.load returned loaded
       and resumed.carried == loaded.flows.map(kept => kept.flow())
       and (loaded.flows.is_empty() or loaded.settings == options.settings())
@@ -444,9 +450,9 @@ fn run_with_state(options: Options, name: cli.File) -> Totals {
   settings = options.settings()
   file = StateFile.open(name, options.files)
   carried = file.load(settings).flows.map(kept => kept.flow())
-  flow_meter =
+  (flow_meter, evicted) =
     Meter.resume(settings.table_size, settings.timeouts, carried) else fail Problem.damaged
-  totals = meter_files(options, flow_meter)
+  totals = meter_files(options, flow_meter, evicted)
 
   // A run whose totals are lost has failed, so they're printed before the state is replaced.
   next = State { settings, flows: totals.kept.map(flow => KeptFlow.of(flow)) }

@@ -50,39 +50,65 @@ pub fn Meter.new(table_size: Capacity, timeouts: Timeouts) -> Meter {
   Meter { timeouts, flows: FlowTable.new(table_size, timeouts.idle) }
 }
 
-// Starts with the flows that another meter had open, the least recently seen first. Returns none if
-// no meter with this table size and active timeout could have had them.
-pub fn Meter.resume(table_size: Capacity, timeouts: Timeouts, carried: [Flow]) -> Meter? {
-  claim if result is some(meter) {
+// Starts with the flows that another meter had open, the least recently seen first. If there are
+// more than the table holds, the first few are evicted, and their records come with the meter.
+// Returns none if two have the same key, or one spans longer than the active timeout.
+pub fn Meter.resume(
+  table_size: Capacity,
+  timeouts: Timeouts,
+  carried: [Flow],
+) -> (Meter, List<Record>)? {
+  claim if result is some((meter, evicted)) {
     meter.flows.capacity == table_size
       and meter.timeouts == timeouts
       and meter.carried == carried
       and meter.packets == []
-      and meter.records == []
+      and meter.records == evicted
+      and evicts_the_excess(evicted, carried, table_size)
   }
 
   var meter = Meter.new(table_size, timeouts)
-  for flow in carried {
-    if meter.flows.size() == table_size or meter.flows.get(flow.key) is not none { return none }
+  var evicted = List<Record>(), evicted_keys = Set<FlowKey>()
+  for at, flow in carried {
+    if meter.flows.get(flow.key) is not none or evicted_keys.has(flow.key) { return none }
     if flow.last - flow.first > timeouts.active { return none }
-    meter.carry(flow)
+    if at < carried.size - table_size {
+      evicted.push(meter.turn_away(flow))
+      evicted_keys.add(flow.key)
+    } else {
+      meter.carry(flow)
+    }
   }
 
-  meter
+  (meter, evicted)
 }
 
 fn Meter.carry(edit self, flow: Flow) {
-  proved require @packets == [] and @records == []
-  proved require @flows.flows().size < @flows.capacity and @flows.flows_of(flow.key) == []
-  proved require not @flows.has(flow.key) and lasts_at_most(flow, @timeouts.active)
+  proved require @can_start_with(flow) and @flows.flows().size < @flows.capacity
 
-  claim @carried == old @carried + [flow] and @packets == [] and @records == []
+  claim @carried == old @carried + [flow] and @packets == [] and @records == old @records
   claim @flows.capacity == old @flows.capacity and @timeouts == old @timeouts
 
   @flows.add(Flow { ..flow, seen: @sighting_count })
   @sighting_count += 1
   @sightings = proof_only(@sightings + [sighting_of(flow)])
   @carried = proof_only(@carried + [flow])
+}
+
+// Ends a carried flow that there's no slot for, without ever putting it in the table.
+fn Meter.turn_away(edit self, flow: Flow) -> Record {
+  proved require @can_start_with(flow)
+
+  claim result == Record { flow, reason: :evicted } and @records == old @records + [result]
+  claim @carried == old @carried + [flow] and @packets == []
+  claim identical(@flows, old @flows) and @timeouts == old @timeouts
+
+  record = Record { flow, reason: :evicted }
+  @sighting_count += 1
+  @sightings = proof_only(@sightings + [sighting_of(flow)])
+  @carried = proof_only(@carried + [flow])
+  @records = proof_only(@records + [record])
+  record
 }
 
 // Counts a packet, and returns the records of the flows that its arrival ends.

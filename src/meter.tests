@@ -139,25 +139,38 @@ fn open_flow(source_port: u16, first: Duration, last: Duration) -> Flow {
     .plus(sample_packet(source_port, last), seen: 7)
 }
 
-fn resumed(table_size: Capacity, carried: [Flow]) -> Meter? {
+fn resumed(table_size: Capacity, carried: [Flow]) -> (Meter, List<Record>)? {
   Meter.resume(table_size, Timeouts { idle: 10s, active: 25s }, carried)
 }
 
 test "carried flows keep their slots, their order and their first times" {
-  meter = resumed(2, [open_flow(2, 20s, 24s), open_flow(1, 0s, 20s)]) else panic("refused")
+  (meter, evicted) =
+    resumed(2, [open_flow(2, 20s, 24s), open_flow(1, 0s, 20s)]) else panic("refused")
+  expect evicted == []
   expect summarize(meter, [(1, 25s)]) == [(2, 2, :end), (1, 3, :end)]
   expect summarize(meter, [(1, 26s)]) == [(1, 2, :active), (2, 2, :end), (1, 1, :end)]
   expect summarize(meter, [(3, 25s)]) == [(2, 2, :evicted), (1, 2, :end), (3, 1, :end)]
 }
 
 test "a carried flow from the future doesn't keep another from going idle" {
-  meter = resumed(9, [open_flow(1, 24h, 24h), open_flow(2, 0s, 0s)]) else panic("refused")
+  (meter, _) = resumed(9, [open_flow(1, 24h, 24h), open_flow(2, 0s, 0s)]) else panic("refused")
   expect summarize(meter, [(3, 11s)]) == [(2, 2, :idle), (1, 2, :end), (3, 1, :end)]
+}
+
+test "the least recently seen of the carried flows are evicted until the rest fit" {
+  carried = [open_flow(1, 9s, 9s), open_flow(2, 0s, 8s), open_flow(3, 1s, 1s), open_flow(4, 0s, 2s)]
+  (meter, evicted) = resumed(2, carried) else panic("refused")
+  expect evicted == carried[..2].map(flow => Record { flow, reason: :evicted })
+  expect summarize(meter, []) == [(3, 2, :end), (4, 2, :end)]
+  expect summarize(meter, [(1, 9s)]) == [(3, 2, :evicted), (4, 2, :end), (1, 1, :end)]
 }
 
 test "flows that no table could have held aren't carried" {
   expect resumed(1, [open_flow(1, 0s, 25s)]) is not none
   expect resumed(1, [open_flow(1, 0s, 25s + 1us)]) is none
-  expect resumed(1, [open_flow(1, 0s, 0s), open_flow(2, 0s, 0s)]) is none
-  expect resumed(2, [open_flow(1, 0s, 0s), open_flow(1, 1s, 1s)]) is none
+  expect resumed(1, [open_flow(1, 0s, 25s + 1us), open_flow(2, 0s, 0s)]) is none
+
+  // Both, one or neither of the two with the same key would be evicted.
+  twins = [open_flow(1, 0s, 0s), open_flow(1, 1s, 1s), open_flow(2, 0s, 0s)]
+  expect resumed(each(1, 2, 3), twins) is none
 }

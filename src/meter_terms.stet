@@ -79,7 +79,25 @@ spec fn keeps_totals(
   }
 }
 
+// True if the meter has had no packets and no flow with this one's key, and this one isn't too
+// long.
+spec fn Meter.can_start_with(self, flow: Flow) -> Bool {
+  @packets == []
+    and flows_of(@records, flow.key) == []
+    and @flows.flows_of(flow.key) == []
+    and not @flows.has(flow.key)
+    and lasts_at_most(flow, @timeouts.active)
+}
+
 // ## When a flow ends
+
+// True if `records` evicts just as many of the carried flows as a table of this size has no slots
+// for, and those are the least recently seen, in their order.
+pub spec fn evicts_the_excess(records: [Record], carried: [Flow], table_size: Int) -> Bool {
+  records.size == max(carried.size - table_size, 0) and every at in 0..records.size {
+    records[at].flow == carried[at] and records[at].reason == :evicted
+  }
+}
 
 pub spec fn lasts_at_most(flow: Flow, limit: Duration) -> Bool {
   flow.last.micros() - flow.first.micros() <= limit.micros()
