@@ -19,16 +19,18 @@ const exit_stopped: u8 = 3
 data Options {
   files: List<cli.FileOrDash>,
   table_size: Capacity = 65_536,  // hold at most N flows at once
-  idle_timeout: Timeout = 15s,    // end a flow that has no packets for longer than this
+  idle_timeout: Timeout = 15s,  // end a flow that has no packets for longer than this
   active_timeout: Timeout = 30m,  // let no record span longer than this
-  keep_going: Bool,               // don't stop at two rejected headers in a row
-  state: cli.File?,               // start with the flows kept in this file, and keep the open ones
-  finish: Bool,                   // write the open flows, and keep none in STATE
+  keep_going: Bool,  // don't stop at two rejected headers in a row
+  state: cli.File?,  // start with the flows kept in this file, and keep the open ones
+  finish: Bool,  // write the open flows, and keep none in STATE
+  retune: Bool,  // let STATE's flows go on with another table size or other timeouts
 }
-  where finish or not files.is_empty(), "a FILE is needed",
+  where finish or retune or not files.is_empty(), "a FILE is needed",
     files.size <= 1 or files.all(file => file.file() is not none),
     "- can't be one of several FILEs",
-    state is not none or not finish, "--finish needs --state"
+    state is not none or not finish, "--finish needs --state",
+    state is not none or not retune, "--retune needs --state"
 
 Options is cli.Cli { files as "FILE", state as "--state STATE" }
 
@@ -433,7 +435,7 @@ fn run_with_state(options: Options, name: cli.File) -> Totals {
   claim before meter_files(_, resumed, _) {
     last StateFile.load returned loaded
       and resumed.carried == loaded.flows.map(kept => kept.flow())
-      and (loaded.flows.is_empty() or loaded.settings == options.settings())
+      and (options.retune or loaded.flows.is_empty() or loaded.settings == options.settings())
   }
 
   claim before StateFile.save(_, saved, _) {
@@ -449,7 +451,7 @@ fn run_with_state(options: Options, name: cli.File) -> Totals {
 
   settings = options.settings()
   file = StateFile.open(name, options.files)
-  carried = file.load(settings).flows.map(kept => kept.flow())
+  carried = file.load(settings, options.retune).flows.map(kept => kept.flow())
   (flow_meter, evicted) =
     Meter.resume(settings.table_size, settings.timeouts, carried) else fail Problem.damaged
   totals = meter_files(options, flow_meter, evicted)

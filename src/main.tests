@@ -111,6 +111,8 @@ test "a wrong command line is refused before anything is written" with scenarios
     "--finish",
     "in --finish",
     "--state s",
+    "--retune",
+    "--retune --finish",
     "--state - in",
     "in --table-size 0",
     "in --table-size many",
@@ -811,7 +813,12 @@ test "a state whose flows don't fit its own settings is refused" with scenarios 
   settings = Settings { table_size: 2, timeouts: Timeouts { idle: 15s, active: 30m } }
   with_two_files(() => {
     write_file("s", State { settings, flows }.encode())
-    expect_refusal("s", "a.bin --table-size 2", "it's cut short or damaged")
+    arguments = each(
+      "--table-size 2",
+      "--retune --table-size 9 --active-timeout 1h",
+      "--retune --table-size 1",
+    )
+    expect_refusal("s", "a.bin {arguments}", "it's cut short or damaged")
   })
 }
 
@@ -832,6 +839,179 @@ test "a state that an earlier version saved still opens" with scenarios {
     write_file("s", codec.from_hex(first_version_state.replace("\n", "")) else panic("not hex"))
     expect run_command("--state s --table-size 2 --finish").stdout
       == csv_of([host_line(2, 1, 1, "1,80,end"), host_line(1, 0, 2, "2,1460,end")])
+  })
+}
+
+// ## Retuning
+
+test "open flows go on with new values, which the state then remembers" with scenarios {
+  with_two_files(() => {
+    c = concat([
+      host_header(4, 5, 60),
+      host_header(1, 15, 80),
+      host_header(1, 26, 1400),
+      host_header(1, 35, 40),
+    ])
+    write_file("c.bin", c)
+    expect_no_records("--state s --table-size 2 a.bin", "kept:    packets=3 bytes=1540 flows=2")
+
+    // A run that fails leaves the old values.
+    expect run_command("--state s --retune --table-size 4 b.bin missing.bin") == CommandResult {
+      exit_code: 2,
+      stdout: csv_of([]),
+      stderr: "flowmeter: \"missing.bin\": no such file or folder\n",
+    }
+
+    expect_refusal("s", "--table-size 4 b.bin", "its flows were kept with --table-size 2")
+
+    kept = "kept:    packets=5 bytes=1620 flows=3"
+    expect_no_records("--state s --retune --table-size 4 b.bin", kept)
+    expect_refusal("s", "--table-size 2 c.bin", "its flows were kept with --table-size 4")
+
+    values = "--table-size 3 --idle-timeout 1s --active-timeout 2s"
+    expect_no_records("--state s --retune {values}", kept)
+    expect run_command("--state s {values} --finish c.bin") == CommandResult {
+      stdout: csv_of([
+        host_line(2, 1, 1, "1,80,evicted"),
+        host_line(3, 3, 3, "1,40,idle"),
+        host_line(4, 5, 5, "1,60,idle"),
+        "2023-11-14T22:13:20.000000Z,2023-11-14T22:13:21.703936Z,10.0.0.1,30000,10.0.0.9,80,6,5,2980,active\n",
+        "2023-11-14T22:13:22.293760Z,2023-11-14T22:13:22.293760Z,10.0.0.1,30000,10.0.0.9,80,6,1,40,end\n",
+      ]),
+      stderr: """
+        file:    packets=4 bytes=1580 rejected=0
+        records: packets=9 bytes=3200 count=5
+        reasons: idle=2 active=1 evicted=1 end=1
+        carried: packets=5 bytes=1620 flows=3
+        kept:    packets=0 bytes=0 flows=0
+
+        """,
+    }
+  })
+}
+
+// Runs a command that has to succeed without ending a flow. `kept` is the last line of its totals.
+fn expect_no_records(arguments: Str, kept: Str) {
+  outcome = run_command(arguments)
+  expect outcome.exit_code == 0 and outcome.stdout == csv_of([])
+  expect outcome.stderr.lines().last() == kept
+}
+
+test "--retune needs a state" with scenarios {
+  with_two_files(() => {
+    outcome = run_command("--retune a.bin")
+    expect outcome.exit_code == 2 and outcome.stdout == ""
+    expect outcome.stderr.contains("--retune needs --state")
+  })
+}
+
+test "a smaller table evicts the least recently seen flows before anything else" with scenarios {
+  with_two_files(() => {
+    expect run_command("--state s a.bin b.bin").exit_code == 0
+    before = read_file_bytes("s") else panic("it wasn't saved")
+    evicted = [host_line(2, 1, 1, "1,80,evicted"), host_line(3, 3, 3, "1,40,evicted")]
+    retune = "--state s --retune --table-size 1"
+
+    failed = run_command("{retune} missing.bin")
+    expect failed.exit_code == 2 and failed.stdout == "" and read_file_bytes("s") == before
+
+    expect run_command(retune) == CommandResult {
+      stdout: csv_of(evicted),
+      stderr: """
+        file:    packets=0 bytes=0 rejected=0
+        records: packets=2 bytes=120 count=2
+        reasons: idle=0 active=0 evicted=2 end=0
+        carried: packets=5 bytes=1620 flows=3
+        kept:    packets=3 bytes=1500 flows=1
+
+        """,
+    }
+
+    write_file("s", before)
+    expect run_command("{retune} --finish").stdout
+      == csv_of(evicted + [host_line(1, 0, 4, "3,1500,end")])
+
+    // All three flows are idle by the time of this packet, but only one still has a slot.
+    write_file("s", before)
+    expect run_command("{retune} --idle-timeout 0s -", input: host_header(2, 9, 80)).stdout
+      == csv_of(evicted + [host_line(1, 0, 4, "3,1500,idle")])
+  })
+}
+
+test "shorter timeouts end no flow until a packet comes" with scenarios {
+  with_two_files(() => {
+    expect run_command("--state s a.bin").exit_code == 0
+    values = "--idle-timeout 0s --active-timeout {2 * tick_micros}us"
+    expect_no_records("--state s --retune {values}", "kept:    packets=3 bytes=1540 flows=2")
+    expect run_command("--state s {values} -", input: host_header(3, 3, 40)).stdout
+      == csv_of([host_line(2, 1, 1, "1,80,idle"), host_line(1, 0, 2, "2,1460,idle")])
+  })
+}
+
+test "an active timeout that a kept flow has already passed is refused" with scenarios {
+  with_two_files(() => {
+    settings = Settings { table_size: 3, timeouts: Timeouts { idle: 15s, active: 30m } }
+    flows = [kept_flow(1, 30s), kept_flow(2, 40s), kept_flow(3, 0s)]
+    write_file("s", State { settings, flows }.encode())
+    expect_refusal(
+      "s",
+      "--retune --active-timeout {each(0s, 40s - 1us)} {each("", "a.bin", "--finish", "--table-size 1")}",
+      "one of its flows is already so long that it needs at least --active-timeout 40s",
+    )
+    expect_no_records(
+      "--state s --retune --active-timeout 40s",
+      "kept:    packets=6 bytes=600 flows=3",
+    )
+  })
+}
+
+test "--retune makes no difference to a state that is missing, has no flows or has the same values"
+    with scenarios {
+  with_two_files(() => {
+    if each<Str?>(none, "--finish --table-size 7", "--table-size 2") is some(earlier) {
+      for name in ["with", "without"] {
+        expect run_command("--state {name} a.bin {earlier}").exit_code == 0
+      }
+    }
+
+    expect run_command("--state with --retune --table-size 2 b.bin")
+      == run_command("--state without --table-size 2 b.bin")
+    expect read_file_bytes("with") == read_file_bytes("without")
+  })
+}
+
+test "--retune with no state yet and no FILE saves an empty one" with scenarios {
+  with_two_files(() => {
+    expect_no_records("--state s --retune", "kept:    packets=0 bytes=0 flows=0")
+    expect read_file_bytes("s") is not none
+  })
+}
+
+test "--retune lifts none of the other refusals" with scenarios {
+  with_two_files(() => {
+    retune = "--retune --table-size 1"
+    expect_refusal("a.bin", retune, "it isn't a state that flowmeter saved")
+    expect run_command("--state s a.bin").exit_code == 0
+    expect_refusal("s", "{retune} s", "it's also a FILE")
+
+    saved = read_file_bytes("s") else panic("it wasn't saved")
+    write_file("cut", saved[..saved.size - 1])
+    expect_refusal("cut", retune, "it's cut short or damaged")
+
+    first = start_command("--state s -")
+    expect first.wait_for_exit(1s) is none
+    expect_refusal("s", retune, "another run is using it")
+    first.signal(:kill)
+  })
+}
+
+test "a reader that goes away leaves the old values" with scenarios {
+  with_two_files(() => {
+    expect run_command("--state s a.bin").exit_code == 0
+    before = read_file_bytes("s")
+    process = start_command("--state s --retune --table-size 1")
+    process.close_output()
+    expect process.wait_for_exit(1m) == 141 and read_file_bytes("s") == before
   })
 }
 

@@ -16,6 +16,7 @@ pub type Problem =
   | not_a_state
   | damaged
   | other_settings(remembered: Settings, given: Settings)
+  | flow_too_long(span: Duration)
   | inaccessible(io.Error)
   | not_saved(io.Error)
 
@@ -30,6 +31,7 @@ pub fn StateError.message(self) -> Text {
     :damaged => "{refusal}: it's cut short or damaged"
     :other_settings(remembered, given) =>
       "{refusal}: its flows were kept with {remembered.options_unlike(given)}"
+    :flow_too_long(span) => "{refusal}: one of its flows is already so long that it needs at least --active-timeout {span}"
     :inaccessible(e) => "{refusal}: {e}"
     :not_saved(e) => "can't save the state {@name}: {e}"
   }
@@ -55,18 +57,25 @@ fn is_same_file(path: Path, input: cli.FileOrDash) -> Bool {
   io.is_same_file(path, input.path() else "/dev/stdin") catch _ { false }
 }
 
-// Returns the state that a run with these settings starts from.
-pub fn StateFile.load(self, settings: Settings) -> State {
-  claim if succeeds { result.flows.is_empty() or result.settings == settings }
+// Returns the state that a run with these settings starts from. With `retune`, its flows may have
+// been kept with others.
+pub fn StateFile.load(self, settings: Settings, retune: Bool) -> State {
+  claim if succeeds {
+    retune or result.flows.is_empty() or result.settings == settings
+  }
 
   file = @previous else return State { settings, flows: [] }
   contents = file.read_all() catch e { fail Problem.inaccessible(e) }
   saved = state.decode(contents) else fail Problem.damaged
-  if not saved.flows.is_empty() and saved.settings != settings {
+  if not retune and not saved.flows.is_empty() and saved.settings != settings {
     fail Problem.other_settings(saved.settings, settings)
   }
 
   if not saved.fits_its_settings() { fail Problem.damaged }
+
+  // A kept flow can't be split, and no record may span longer than the active timeout.
+  span = saved.longest_span()
+  if span > settings.timeouts.active { fail Problem.flow_too_long(span) }
   saved
 }
 
