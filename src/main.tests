@@ -169,7 +169,21 @@ fn model_lines(packets: [Sent], slots: Int, idle: Int, active: Int) -> List<Text
 
 // A slow meter that follows the rules in NOTES.md, for packets in any order.
 fn model_lines_in_any_order(packets: [Sent], slots: Int, idle: Int, active: Int) -> List<Text> {
-  var open = List<List<Sent>>(), lines = List<Text>()
+  var open = List<List<Sent>>()
+  lines = model_run(edit open, packets, slots, idle, active)
+  lines + open.map(flow => model_line(flow, "end"))
+}
+
+// One run of that meter, which starts with the flows in `open` and leaves its own there.
+fn model_run(
+  edit open: List<List<Sent>>,
+  packets: [Sent],
+  slots: Int,
+  idle: Int,
+  active: Int,
+) -> List<Text> {
+  var lines = List<Text>()
+  while open.size > slots { lines.push(model_line(open.remove(0), "evicted")) }
   for packet in packets {
     // Idle flows wait if the least recently seen flow is live, but not if it's from the future.
     while open.find_min_by(flow => latest(flow)) is some(quietest) {
@@ -182,7 +196,7 @@ fn model_lines_in_any_order(packets: [Sent], slots: Int, idle: Int, active: Int)
     if open.find_where(flow => flow[0].source_port == packet.source_port) is some(at) {
       own = open.remove(at)
       joined = own + [packet]
-      if own.all(other => (other.second - packet.second).abs() > idle) {
+      if not (earliest(own) - idle <= packet.second <= latest(own) + idle) {
         lines.push(model_line(own, "idle"))
         own.clear()
       } else if latest(joined) - earliest(joined) > active {
@@ -195,7 +209,7 @@ fn model_lines_in_any_order(packets: [Sent], slots: Int, idle: Int, active: Int)
     open.push(own + [packet])
   }
 
-  lines + open.map(flow => model_line(flow, "end"))
+  lines
 }
 
 fn earliest(flow: [Sent]) -> Int {
@@ -217,11 +231,13 @@ fn model_time(second: Int) -> Text {
   "1970-01-01T{clock.map(part => part.zero_pad(2)).join(":")}.000000Z"
 }
 
+fn file_of(packets: [Sent]) -> List<u8> {
+  packets.flat_map(sent => sample_packet(sent.source_port, sent.second * 1s, sent.length).encode())
+}
+
 // Runs the command on these packets, and compares its records with a model's.
 fn expect_lines(packets: [Sent], slots: Int, idle: Int, active: Int, expected: [Text]) {
-  contents = packets.flat_map(
-    sent => sample_packet(sent.source_port, sent.second * 1s, sent.length).encode()
-  )
+  contents = file_of(packets)
   with_file(contents, () => {
     outcome =
       run_command("in --table-size {slots} --idle-timeout {idle}s --active-timeout {active}s")
@@ -253,8 +269,15 @@ test "the records of late packets match a simple model" (
   idle: FewSeconds,
   active: FewSeconds,
 ) with scenarios {
-  var rng = random.new(seed), packets = List<Sent>(), now = 10
-  for _ in 0..60 {
+  var rng = random.new(seed), now = 10
+  packets = random_packets(edit rng, edit now, 60)
+  expect_lines(packets, slots, idle, active, model_lines_in_any_order(packets, slots, idle, active))
+}
+
+// Packets of four flows, which go on from the time `now`. Some are late, or from far in the future.
+fn random_packets(edit rng: random.Rng, edit now: Int, count: Int) -> List<Sent> {
+  var packets = List<Sent>()
+  for _ in 0..count {
     now += rng.below(2)
     second = match rng.below(20) {
       0 => 0
@@ -266,7 +289,7 @@ test "the records of late packets match a simple model" (
     packets.push(Sent { second, source_port: u16(rng.below(4)), length: u32(rng.below(1500)) })
   }
 
-  expect_lines(packets, slots, idle, active, model_lines_in_any_order(packets, slots, idle, active))
+  packets
 }
 
 test "a damaged byte costs at most its own header" (position: u8, new_byte: u8) with scenarios {
@@ -708,7 +731,8 @@ test "a state that another run is using is refused, until that run ends" with sc
 test "two runs at once on one state act as if they took turns" with scenarios {
   with_two_files(() => {
     if each(true, false) { expect run_command("--state s a.bin").exit_code == 0 }
-    check_concurrent("--state s a.bin", "--state s b.bin", busy: ["another run is using it"])
+    second = each("--state s b.bin", "--state s --retune --table-size 1 b.bin")
+    check_concurrent("--state s a.bin", second, busy: ["another run is using it"])
   })
 }
 
@@ -1015,6 +1039,43 @@ test "a reader that goes away leaves the old values" with scenarios {
   })
 }
 
+test "runs that each have their own values match a simple model" (seed: Int) with scenarios {
+  var rng = random.new(seed), now = 10, open = List<List<Sent>>(), kept = [0, 0]
+  with_file([], () => {
+    for _ in 0..8 {
+      (slots, idle, active) = (1 + rng.below(4), rng.below(7), rng.below(9))
+      count = if rng.below(4) == 0 { 0 } else { rng.below(13) }
+      packets = random_packets(edit rng, edit now, count)
+      finish = rng.below(8) == 0
+
+      var arguments =
+        "--retune --table-size {slots} --idle-timeout {idle}s --active-timeout {active}s"
+      if count > 0 { arguments.add(" in") }
+      if finish { arguments.add(" --finish") }
+      write_file("in", file_of(packets))
+
+      if open.map(flow => latest(flow) - earliest(flow)).max() is some(span) and span > active {
+        reason =
+          "one of its flows is already so long that it needs at least --active-timeout {span}s"
+        expect_refusal("s", arguments, reason)
+        continue
+      }
+
+      var lines = model_run(edit open, packets, slots, idle, active)
+      if finish {
+        lines.append(replace(edit open, []).map(flow => model_line(flow, "end")))
+      }
+
+      outcome = run_command("--state s {arguments}")
+      expect outcome.exit_code == 0 and outcome.stdout == csv_of(lines)
+
+      expect traffic_in(outcome.stderr, "carried:") == kept
+      kept = [open.sum(flow => flow.size), open.sum(flow => flow.sum(sent => Int(sent.length)))]
+      expect traffic_in(outcome.stderr, "kept:") == kept
+    }
+  })
+}
+
 // ## Failures and kills
 
 test "whatever fails on the disk, the exit code says whether the state was saved" with scenarios {
@@ -1068,6 +1129,7 @@ test "a kill, a power cut or a failing disk leaves the old state or the new one"
   with_two_files(() => {
     if each(true, false) { expect run_command("--state s a.bin").exit_code == 0 }
     left_out: sim.FaultKind = each(:power_loss, :error)
-    check_all_or_nothing("--state s b.bin", except: [left_out], ignored_files: ["s.lock"])
+    arguments = each("--state s b.bin", "--state s --retune --table-size 1")
+    check_all_or_nothing(arguments, except: [left_out], ignored_files: ["s.lock"])
   })
 }

@@ -55,31 +55,37 @@ def write_file(path):
     return packets, rejected
 
 
-def model_endings(packets):
-    """Yields the key, the number of packets and the reason of each record, in order."""
+def model_endings(runs):
+    """Yields the key, the number of packets and the reason of each record, in order.
+
+    Each of `runs` is its packets, its table size and its two timeouts.
+    """
     flows = collections.OrderedDict()  # The times of each open flow, least recently seen first.
 
     def end(key, reason):
         return key, len(flows.pop(key)), reason
 
-    for key, time, _ in packets:
-        while flows:
-            due = next(iter(flows))
-            if max(flows[due]) > time:  # A flow from the future keeps no other waiting.
-                due = min(flows, key=lambda other: max(flows[other]))
-            if time - max(flows[due]) <= IDLE:
-                break
-            yield end(due, "idle")
-        if key in flows:
-            first, last = min(flows[key]), max(flows[key])
-            if not first - IDLE <= time <= last + IDLE:
-                yield end(key, "idle")
-            elif not last - ACTIVE <= time <= first + ACTIVE:
-                yield end(key, "active")
-        elif len(flows) == SLOTS:
+    for packets, slots, idle, active in runs:
+        while len(flows) > slots:
             yield end(next(iter(flows)), "evicted")
-        flows.setdefault(key, []).append(time)
-        flows.move_to_end(key)
+        for key, time, _ in packets:
+            while flows:
+                due = next(iter(flows))
+                if max(flows[due]) > time:  # A flow from the future keeps no other waiting.
+                    due = min(flows, key=lambda other: max(flows[other]))
+                if time - max(flows[due]) <= idle:
+                    break
+                yield end(due, "idle")
+            if key in flows:
+                first, last = min(flows[key]), max(flows[key])
+                if not first - idle <= time <= last + idle:
+                    yield end(key, "idle")
+                elif not last - active <= time <= first + active:
+                    yield end(key, "active")
+            elif len(flows) == slots:
+                yield end(next(iter(flows)), "evicted")
+            flows.setdefault(key, []).append(time)
+            flows.move_to_end(key)
     for key in list(flows):
         yield end(key, "end")
 
@@ -113,7 +119,7 @@ for key, time, length in packets:
     queues[key].append((time, length))
 
 reasons = collections.Counter()
-endings = model_endings(packets)
+endings = model_endings([(packets, SLOTS, IDLE, ACTIVE)])
 for record in csv.DictReader(io.StringIO(run.stdout)):
     key = key_of(record)
     queue = queues[key]
@@ -170,3 +176,22 @@ for argument in *pieces, "--finish":
     assert alone.returncode in (0, 1), alone.stderr
     lines += alone.stdout.splitlines()[1:]
 assert lines == run.stdout.splitlines()[1:]
+
+# Each piece is metered with its own values. The active timeout only grows, so none is refused.
+runs, records, start = [], [], 0
+for index, name in enumerate(pieces):
+    size = cuts[index + 1] - cuts[index]
+    count = -(-size // LAYOUT.size) - sum(cuts[index] <= at < cuts[index + 1] for at in rejected)
+    slots, idle, active = (SLOTS, 100, 2 * SLOTS)[index % 3], rng.randrange(2 * IDLE), (index + 1) * SECOND
+    runs.append((packets[start : start + count], slots, idle, active))
+    start += count
+    values = ["--table-size", f"{slots}", "--idle-timeout", f"{idle}us", "--active-timeout", f"{active}us"]
+    finish = ["--finish"] if name == pieces[-1] else []
+    command = [os.environ["PROGRAM"], "--state", "state", "--retune", name, *values, *finish]
+    retuned = subprocess.run(command, capture_output=True, text=True)
+    assert retuned.returncode in (0, 1), retuned.stderr
+    for record in csv.DictReader(io.StringIO(retuned.stdout)):
+        assert micros(record["last"]) - micros(record["first"]) <= active, record
+        records.append(record)
+assert sum(int(record["bytes"]) for record in records) == file_bytes
+assert [(key_of(r), int(r["packets"]), r["reason"]) for r in records] == list(model_endings(runs))
