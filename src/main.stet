@@ -72,6 +72,7 @@ spec fn follows(flow_meter: Meter, options: Options) -> Bool {
 fn meter_files(options: Options, take flow_meter: Meter, evicted: [Record]) -> Totals {
   proved require follows(flow_meter, options)
   proved require flow_meter.packets == [] and flow_meter.records == evicted
+  proved require has_no_end(evicted)
 
   spec carried = (old flow_meter).carried
 
@@ -146,7 +147,13 @@ fn meter_files(options: Options, take flow_meter: Meter, evicted: [Record]) -> T
     invariant follows(flow_meter, options) and flow_meter.carried == carried and totals.kept == []
     invariant totals.files.size == at and has_metered(totals.files, options)
     invariant if flow_meter.flows.has_oldest_first() { has_ended_the_right_flows() }
-    invariant totals.packets == flow_meter.packets and totals.records == flow_meter.records
+    invariant totals.packets == flow_meter.packets
+    invariant if at == 0 {
+      totals.records == [] and flow_meter.records == evicted
+    } else {
+      totals.records == flow_meter.records
+    }
+
     invariant io.printed() == if at == 0 { [] } else { report.csv(totals.records) }
     invariant if has_just_stopped() { flow_meter.flows.flows().size == 0 }
     invariant totals.files.any(earlier => earlier.stopped_at is not none)
@@ -364,6 +371,9 @@ spec fn up_to_stop(file: [u8], stop: Int?) -> [u8] {
 }
 
 fn start_output(evicted: [Record], edit totals: Totals) {
+  claim io.printed() == report.csv(evicted)
+  claim totals.records == old totals.records + evicted and totals.packets == old totals.packets
+
   Stdout.write(report.column_names)
   write_records(evicted, edit totals)
 }
@@ -436,6 +446,11 @@ fn run_with_state(options: Options, name: cli.File) -> Totals {
     last StateFile.load returned loaded
       and resumed.carried == loaded.flows.map(kept => kept.flow())
       and (options.retune or loaded.flows.is_empty() or loaded.settings == options.settings())
+  }
+
+  // Only the flows that the table has no slots for are ended before the first packet.
+  claim before meter_files(_, resumed, evicted) {
+    meter.evicts_the_excess(evicted, resumed.carried, options.table_size)
   }
 
   claim before StateFile.save(_, saved, _) {

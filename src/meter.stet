@@ -67,9 +67,26 @@ pub fn Meter.resume(
       and evicts_the_excess(evicted, carried, table_size)
   }
 
+  // It never refuses flows for their number.
+  claim if result is none {
+    any at in 0..carried.size {
+      not lasts_at_most(carried[at], timeouts.active)
+        or any earlier in carried[..at] { earlier.key == carried[at].key }
+    }
+  }
+
   var meter = Meter.new(table_size, timeouts)
   var evicted = List<Record>(), evicted_keys = Set<FlowKey>()
   for at, flow in carried {
+    invariant meter.carried == carried[..at] and meter.records == evicted
+    invariant evicted.size == min(at, max(carried.size - table_size, 0))
+    invariant meter.flows.flows().size == at - evicted.size
+    invariant every index in 0..evicted.size {
+      evicted[index].flow == carried[index] and evicted[index].reason == :evicted
+    }
+
+    invariant every key: FlowKey { evicted_keys.has(key) == (flows_of(evicted, key) != []) }
+
     if meter.flows.get(flow.key) is not none or evicted_keys.has(flow.key) { return none }
     if flow.last - flow.first > timeouts.active { return none }
     if at < carried.size - table_size {
@@ -88,6 +105,7 @@ fn Meter.carry(edit self, flow: Flow) {
 
   claim @carried == old @carried + [flow] and @packets == [] and @records == old @records
   claim @flows.capacity == old @flows.capacity and @timeouts == old @timeouts
+  claim @flows.flows().size == (old @flows).flows().size + 1
 
   @flows.add(Flow { ..flow, seen: @sighting_count })
   @sighting_count += 1

@@ -64,6 +64,15 @@ pub fn StateFile.load(self, settings: Settings, retune: Bool) -> State {
     retune or result.flows.is_empty() or result.settings == settings
   }
 
+  // A retuned run is refused for its values only if they would make a record too long.
+  claim if retune { never fails Problem.other_settings(_, _) }
+  claim if fails Problem.flow_too_long(span) {
+    span > settings.timeouts.active
+      and last state.decode(_) returned some(saved)
+      and (any flow in saved.flows { flow.last - flow.first == span })
+      and every flow in saved.flows { flow.last - flow.first <= span }
+  }
+
   file = @previous else return State { settings, flows: [] }
   contents = file.read_all() catch e { fail Problem.inaccessible(e) }
   saved = state.decode(contents) else fail Problem.damaged
