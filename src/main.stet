@@ -2,6 +2,8 @@
 //
 // Reads packet headers, writes flow records to standard output and the totals to standard error.
 import cli
+import file_changes
+import file_details
 import io
 import system
 import ./flow_table { Capacity, Timeout }
@@ -41,9 +43,43 @@ fn Options.settings(self) -> Settings {
   }
 }
 
-// Nothing is ever written but the state and its lock file.
+// Nothing is ever written but the state that the command line names, and its lock file. Only these
+// functions of std may change a file, and a Writer comes only from `save_by_writer`.
+claim never uses files except [
+  files.read,
+  io.lock,
+  file_changes.save_by_writer,
+  file_changes.Writer.add,
+  file_changes.Writer.sync,
+  io.remove,
+  io.sync_parent,
+]
+
+claim before file_changes.save_by_writer(path, _, _) { is_state(path) }
+claim before io.remove(path, _) { is_state(path) }
+claim before io.sync_parent(path) { is_state(path) }
+
+claim before io.lock(path, _, _) {
+  last file_details.resolve_link(_) returned resolved
+    and is_state(resolved)
+    and path.bytes == lock_beside(resolved).bytes
+}
+
+// They're called only to take the lock and to save.
 claim never uses files except [files.read, io.lock, StateFile.save]
 claim never uses io.lock except [StateFile.open]
+
+// True if the command line has `--state`, and this is its path, or where a link there leads.
+spec fn is_state(path: Path) -> Bool {
+  last cli.read<Options>(_, _, _, _, _) returned options
+    and options.state is some(name)
+    and last file_details.resolve_link(given) returned resolved
+    and given.bytes == name.path().bytes
+    and path.bytes == resolved.bytes
+}
+
+// This is only for the claim, which can't write out a Path. The code spells the name by itself.
+fn lock_beside(state_path: Path) -> Path { "{state_path}.lock" }
 
 // Apart from help with the command line, all the output comes from one call of `meter_files`.
 claim never uses Stdout except [cli.read, cli.report, meter_files]
