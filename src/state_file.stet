@@ -12,6 +12,7 @@ pub type StateFile { path: Path, lock: io.Lock, previous: io.File? }
 // Why a run can't start from a state, or couldn't save one.
 pub type Problem =
   | in_use
+  | lock_leads_nowhere
   | is_an_input
   | not_a_state
   | damaged
@@ -26,6 +27,7 @@ pub fn StateError.message(self) -> Text {
   refusal = "can't use the state {@name}"
   match @problem {
     :in_use => "{refusal}: another run is using it"
+    :lock_leads_nowhere => "{refusal}: its lock file is a link to a missing file"
     :is_an_input => "{refusal}: it's also a FILE"
     :not_a_state => "{refusal}: it isn't a state that flowmeter saved"
     :damaged => "{refusal}: it's cut short or damaged"
@@ -44,12 +46,20 @@ pub fn StateFile.open(name: cli.File, inputs: [cli.FileOrDash]) -> StateFile {
 
   // This comes first so that no lock file is left beside something that isn't a state.
   _ = open_if_there(path)
-  lock = io.lock("{path}.lock", wait: 0s) catch e {
+
+  // Taking the lock would create the file that such a link names, wherever that is.
+  lock_path: Path = "{path}.lock"
+  if is_broken_link(lock_path) { fail Problem.lock_leads_nowhere }
+  lock = io.lock(lock_path, wait: 0s) catch e {
     fail if e.reason is :busy { Problem.in_use } else { Problem.inaccessible(e) }
   }
 
   if inputs.any(input => is_same_file(path, input)) { fail Problem.is_an_input }
   StateFile { path, lock, previous: open_if_there(path) }
+}
+
+fn is_broken_link(path: Path) -> Bool {
+  (io.exists(path) and io.stat(path) is none) catch e { fail Problem.inaccessible(e) }
 }
 
 fn is_same_file(path: Path, input: cli.FileOrDash) -> Bool {

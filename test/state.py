@@ -92,6 +92,14 @@ for name in "first", "pipe", ".", "no/folder":
     expect_refusal(b"can't use", "second", name=name)
 assert sorted(os.listdir()) == ["first", "link", "pipe", "second"]
 
+# A link in the lock's place can't make a run create another file.
+os.symlink("elsewhere", "planted.lock")
+expect_refusal(b"its lock file is a link to a missing file", "first", name="planted")
+assert not os.path.exists("elsewhere") and not os.path.exists("planted")
+os.remove("planted.lock")
+os.symlink("second", "planted.lock")
+run(0, "first", name="planted")
+
 # A refusal gives the remembered values in a form that can be given back.
 for timeout in "1us", "1001001us", "90m", "99999999h":
     run(0, "first", "--idle-timeout", timeout, name="odd")
@@ -110,4 +118,7 @@ for step in range(30):
         time.sleep(duration * step / 25)
         killed.kill()
     assert saved() == before or (saved() == after and pathlib.Path("out").read_bytes() == records)
+
+# The next save clears away any part of a new state that a killed run left.
 run(0, "--finish")
+assert sorted(os.listdir(state.parent)) == ["s", "s.lock", "s2", "s2.lock"]
