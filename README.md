@@ -7,7 +7,7 @@ Builds flow records from files of packet headers, in a flow table of fixed size.
 Build it with `stet release -o out/flowmeter`.
 
     out/flowmeter [--table-size 65536] [--idle-timeout 15s] [--active-timeout 30m] [--keep-going]
-                  [--state STATE [--finish]] FILE...
+                  [--state STATE [--retune] [--finish]] FILE...
 
 Those are the defaults. A FILE of `-` is standard input, and has to be the only one. Records go to standard output as CSV, and totals to standard error. This meters three packets that Python makes up:
 
@@ -34,7 +34,7 @@ reasons: idle=1 active=0 evicted=0 end=1
 |-|-|
 | `idle` | the flow had no packets for longer than the idle timeout |
 | `active` | its next packet would have made it span longer than the active timeout, and starts a new record |
-| `evicted` | a new flow needed a slot in a full table, and this was the least recently seen |
+| `evicted` | a new flow needed a slot in a full table, or `--retune` left too few, and this was the least recently seen |
 | `end` | the last file ended and the run keeps no flows, or two rejected headers in a row stopped a file |
 
 The exit code is 0 if every header was metered, 1 if some were rejected and skipped, 3 if two rejected headers in a row stopped a file, and 2 for a wrong command line, a refused STATE or a failure to read or write, even after such a stop. If the output's reader goes away, as with `| head`, the run ends quietly with 141. Memory depends on the number of flows in the table, at roughly 340 bytes each, and not on the size of the files. After time has gone back by more than the idle timeout, a flow can take about twice that. `--state` adds up to about 180 bytes for each.
@@ -43,7 +43,7 @@ The exit code is 0 if every header was metered, 1 if some were rejected and skip
 
 Several FILEs are opened in turn, in the order given. They share one table, one line of column names and one set of totals, so a flow goes on from one file to the next. Each file's headers and offsets start at its own first byte, and the reports of its rejections and its stop begin `flowmeter: NAME: `. One that can't be read fails the run.
 
-`--state STATE` does the same across runs. The run starts with the flows kept in the file STATE, or none if it's missing, and after the last FILE it keeps the open flows there instead of writing them. `--finish` writes them as `end` and keeps none, and needs no FILE. However the files are shared among runs, the records are those of one run on them all.
+`--state STATE` does the same across runs. The run starts with the flows kept in the file STATE, or none if it's missing, and after the last FILE it keeps the open flows there instead of writing them. `--finish` writes them as `end` and keeps none, and needs no FILE. However the files are shared among runs with the same options, the records are those of one run on them all.
 
 Two more lines of totals count the flows that the run started with, and those that it kept. `carried` plus `file` equals `records` plus `kept`.
 
@@ -71,10 +71,28 @@ When the probe is shut down, `out/flowmeter --state meter.state --finish` writes
 
 A STATE is refused, with exit code 2 and nothing on standard output, if:
 
-- it holds flows that were kept with another table size or timeout. The message gives the options to use. A STATE with no flows takes any.
+- it holds flows that were kept with another table size or timeout, and the run has no `--retune`. The message gives the options to use. A STATE with no flows takes any.
+- with `--retune`, one of its flows already spans longer than the new active timeout (see below).
 - it's cut short or damaged, or isn't a state at all, such as an empty file.
 - it's also one of the FILEs.
+- STATE.lock is a link to a missing file.
 - another run is using it. The lock is on an empty file, STATE.lock, which stays afterward and belongs to the user who first ran the command. A killed run doesn't keep the lock, so there's no need to remove that file, and removing it during a run would let another in.
+
+## Changing the table size or the timeouts
+
+`--retune` lets the flows in STATE go on with other values. Give it once, with the next file or between two:
+
+```sh
+out/flowmeter --state meter.state 0900.bin > 0900.csv
+out/flowmeter --state meter.state --retune --table-size 200000 --idle-timeout 5s > retune.csv
+out/flowmeter --state meter.state --table-size 200000 --idle-timeout 5s 0905.bin > 0905.csv
+```
+
+The run starts with the kept flows, in their order, and meters by its own three values. **One that you leave out is the default,** and not what STATE had. STATE then remembers all three, so later runs give those, without `--retune`. A run that exits with 2 or 141 leaves the old ones. `--retune` needs `--state`, and may go with `--finish`.
+
+- **A smaller table** may not hold all the kept flows. The least recently seen are then written at once as `evicted`, until the rest fit. So keep the output of a retune, even if it has no FILE.
+- **A new timeout** ends no flow until a packet comes.
+- **A shorter active timeout is refused if a kept flow already spans longer,** since that flow can't be split and no record may be so long. The message gives the shortest timeout that would do. Use that, or try again after a later file, or else `--finish` with the old values first.
 
 ## The file
 
@@ -104,7 +122,7 @@ Nothing after them in that file is metered, reported or counted, and the run doe
 ## Limits
 
 - **A file that's given twice is counted twice,** in one run or in two. STATE doesn't remember which files it has seen.
-- **A killed run may or may not have saved STATE.** It leaves the old one or the new one, whole, and the new one only if all its records were written. To be able to repeat such a run, copy STATE first and put the copy back. The records aren't synced to disk, so a power cut can lose some that STATE no longer has.
+- **A killed run may or may not have saved STATE.** It leaves the old one or the new one, whole, and the new one only if all its records were written. To be able to repeat such a run, copy STATE first and put the copy back. It may also leave part of a new STATE in a hidden file beside it, which the next save removes. The records aren't synced to disk, so a power cut can lose some that STATE no longer has.
 - **Some damage passes as valid.** A header has no checksum, so one that is half one packet and half another, or has a changed byte in its time, addresses or length, can be metered as a real packet. Its record may have false addresses or a huge byte count. That can happen to the header where bytes were lost, just before a stop, and to any misplaced header that passes before two in a row have been rejected. If the bytes that were lost are a multiple of 50, the later headers stay in place, so the file isn't stopped and may exit with 0. Nor is it stopped by a loss so near the end that only one header is rejected.
 - **Timestamps may go backward,** and no header is rejected for a jump in time. One from far in the future looks like a long silence, so it may end every open flow as `idle`.
 - **A file should come from one clock.** Merging probes whose clocks differ may split flows into more records, though each packet is still counted once.
@@ -134,8 +152,11 @@ Of every run:
 - A flow is ended only if the reason in its record is true. For `evicted`, that means that the table was full and the packet's key wasn't in it. For `idle`, it goes by the time of the packet in hand, so one wrong timestamp can end flows that are still busy.
 - A packet never joins a flow that it's more than the idle timeout away from.
 - Once opening a FILE, reading it or flushing the output has failed, the table isn't flushed, no totals are printed, STATE isn't saved, and the exit code is 2. A closed pipe ends the run before that, with 141.
-- The meter starts with just the flows that were loaded from STATE, and only if they were kept with the same table size and timeouts.
-- STATE is saved only after all the records have been flushed, and with just the kept flows and those three settings. Apart from that save and taking the lock, nothing writes to a file.
+- The meter starts with just the flows that were loaded from STATE. Without `--retune`, it does so only if they were kept with the same table size and timeouts.
+- If there are more of them than slots, just the excess is evicted before the first packet, and those are the first in STATE's order.
+- With `--retune`, STATE isn't refused as having other values. If it's refused for a long flow, that flow does span longer than the active timeout, and the timeout that's asked for is the shortest that would do. That it isn't wrongly refused as damaged is only tested.
+- STATE is saved only after all the records have been flushed, and with just the kept flows and the run's own table size and timeouts.
+- Without `--state`, it writes no file. With it, the only file that it saves or removes is the STATE of the command line, and the only other that it can create is that name with `.lock` added, which it just locks. If STATE is a link, both go by the file that it leads to. This is about the paths that it gives to std, whose save writes a hidden file beside STATE and renames it. Refusing a link at STATE.lock is only tested.
 - With `--state`, the exit code is 0, 1 or 3 if that save succeeded, and otherwise 2. Reading STATE from the disk, and what a failed save leaves there, are only tested.
 - A state's bytes read back as the state that was written, and are refused if any one of them is changed.
 - Decoding yields every field of a valid header, and rejects any other header whole.
@@ -157,7 +178,8 @@ Counters are checked for overflow, which would take 2^63 packets.
 - That the order check never fires, and the order in which idle flows and the final flush are written. The whole command is compared with simple models, on packets in order of time and out of it, and on a file of 300,000 packets.
 - That a stopped run exits while its pipe is still open.
 - That runs on one STATE give the records of one run, in the same order, and of the joined files. This is tried on random files, with late packets and damage, and on the large one.
-- That a run that is refused, fails or is killed leaves STATE as it should, with a kill, a power cut or a disk error at each step of a save. Also the lock, which files the save and the lock use, and that a STATE is refused if it's cut short, isn't a state or is a FILE.
+- That retuned runs give the records of a simple model, in order, on random files and on the large one. Also that a STATE from before `--retune` still opens.
+- That a run that is refused, fails or is killed leaves STATE as it should, with a kill, a power cut or a disk error at each step of a save. Also that the lock keeps other runs out, and that a STATE is refused if it's cut short, isn't a state or is a FILE.
 - The options' names and defaults, opening FILE, and the exit code for a wrong command line.
 - The names of the columns.
 - The text on standard error, including the reports of rejected headers, stops and refusals, and the counts of rejected headers, records, reasons and flows.

@@ -3,6 +3,6 @@ stet 55 sha384:26ddffcae810c9e652173bd82c143449b901fbec22662ef3d37be99e9c436ea6b
 // All that this program may access. If its code needs more, stet check says what to add.
 limits src/main.stet
   // It reads the FILEs, and writes STATE and STATE.lock. No narrower line covers a name beside a
-  // file that may be in any folder, so a claim in src/main.stet says which functions may write.
+  // file that may be in any folder, so claims in src/main.stet prove that it writes no other.
   may edit anything
   only src/state_file may use files except files.read
