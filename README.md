@@ -149,7 +149,7 @@ Of every run:
 - Without `--keep-going`, after two rejected headers in a row, it doesn't ask for another header from that file.
 - The meter uses the table size, the timeouts and the `--keep-going` of the command line, and the table never holds more flows than `--table-size`, carried ones included.
 - No record spans longer than the active timeout, even if packets are out of order or its flow was carried.
-- A flow is ended only if the reason in its record is true. For `evicted`, that means that the table was full and the packet's key wasn't in it. For `idle`, it goes by the time of the packet in hand, so one wrong timestamp can end flows that are still busy.
+- A flow is ended only if the reason in its record is true. For `evicted`, that means that the table was full and the packet's key wasn't in it, or that there were more carried flows than slots (see below). For `idle`, it goes by the time of the packet in hand, so one wrong timestamp can end flows that are still busy.
 - A packet never joins a flow that it's more than the idle timeout away from.
 - Once opening a FILE, reading it or flushing the output has failed, the table isn't flushed, no totals are printed, STATE isn't saved, and the exit code is 2. A closed pipe ends the run before that, with 141.
 - The meter starts with just the flows that were loaded from STATE. Without `--retune`, it does so only if they were kept with the same table size and timeouts.
