@@ -132,14 +132,16 @@ Nothing after them in that file is metered, reported or counted, and the run doe
 
 ## What's proved
 
-These hold for every input and every choice of options. The proofs trust what std claims of its own functions, and assume that no FILE changes during the run.
+These hold for every input and every choice of options. The proofs trust what Stet's standard library claims of its own functions, and assume that no FILE changes during the run. It isn't proved that a run finishes, or that it never panics.
+
+They are about one run of the command, and not about the job for rotated files. **The trip through STATE is only tested:** that a save puts the right bytes on the disk, that a failed one leaves the old STATE, and that the next run loads the same flows and values, in the same order. Below, the carried flows are whichever ones were loaded.
 
 Of a run that finishes:
 
 - It reads the FILEs in the order given, each up to its first two rejected headers in a row. If there are none, or with `--keep-going`, it reads the whole file. The lines below are about the files up to those stops.
 - Each header is read once, and is counted as a packet or as rejected.
-- The output is the column names and a line for each record, and all of it has been flushed.
-- Each packet and each carried flow is in exactly one printed record or kept flow, with the same addresses, ports and protocol. Its packets and bytes are those of what went into it, and its `first` and `last` are their earliest and latest times.
+- The output is the column names and a line for each record, and all of it has been written out.
+- Each packet and each carried flow is in exactly one printed record or kept flow, with the same addresses, ports and protocol. A record's packets and bytes are those of what went into it, and its `first` and `last` are their earliest and latest times. The same goes for a kept flow.
 - `carried` plus `file` equals `records` plus `kept`, in packets and in bytes, and the same goes for each flow by itself.
 - No flow outlasts a stop, and none is kept without `--state` or with `--finish`. A run that keeps flows writes none as `end` unless a file was stopped.
 - The exit code is 2 if writing the totals or saving STATE fails. Otherwise it's 3 if a file was stopped, 1 if a header was rejected, or else 0.
@@ -147,28 +149,34 @@ Of a run that finishes:
 Of every run:
 
 - Without `--keep-going`, after two rejected headers in a row, it doesn't ask for another header from that file.
-- The meter uses the table size, the timeouts and the `--keep-going` of the command line, and the table never holds more flows than `--table-size`, carried ones included.
+- It meters by the table size, the timeouts and the `--keep-going` of the command line. The table never holds more flows than `--table-size`, carried ones included.
 - No record spans longer than the active timeout, even if packets are out of order or its flow was carried.
-- A flow is ended only if the reason in its record is true. For `evicted`, that means that the table was full and the packet's key wasn't in it, or that there were more carried flows than slots (see below). For `idle`, it goes by the time of the packet in hand, so one wrong timestamp can end flows that are still busy.
+- A flow is ended only if the reason in its record is true. It's `evicted` only when a new flow finds the table full, or there are more carried flows than slots. `idle` goes by the time of the packet being read, so one wrong timestamp can end flows that are still busy.
 - A packet never joins a flow that it's more than the idle timeout away from.
-- Once opening a FILE, reading it or flushing the output has failed, the table isn't flushed, no totals are printed, STATE isn't saved, and the exit code is 2. A closed pipe ends the run before that, with 141.
-- The meter starts with just the flows that were loaded from STATE. Without `--retune`, it does so only if they were kept with the same table size and timeouts.
-- If there are more of them than slots, just the excess is evicted before the first packet, and those are the first in STATE's order.
-- With `--retune`, STATE isn't refused as having other values. If it's refused for a long flow, that flow does span longer than the active timeout, and the timeout that's asked for is the shortest that would do. That it isn't wrongly refused as damaged is only tested.
-- STATE is saved only after all the records have been flushed, and with just the kept flows and the run's own table size and timeouts.
-- Without `--state`, it writes no file. With it, the only file that it saves or removes is the STATE of the command line, and the only other that it can create is that name with `.lock` added, which it just locks. If STATE is a link, both go by the file that it leads to. This is about the paths that it gives to std, whose save writes a hidden file beside STATE and renames it. Refusing a link at STATE.lock is only tested.
-- With `--state`, the exit code is 0, 1 or 3 if that save succeeded, and otherwise 2. Reading STATE from the disk, and what a failed save leaves there, are only tested.
-- A state's bytes read back as the state that was written, and are refused if any one of them is changed.
-- Decoding yields every field of a valid header, and rejects any other header whole.
-- A record's line has ten columns, which parse back to its times, addresses, ports, protocol, counts and reason. The addresses parse back to the bytes that the header had.
+- Once opening a FILE, reading it or writing the records out has failed, the open flows aren't written, no totals are printed, STATE isn't saved, and the exit code is 2. A closed pipe gives 141 instead.
+- Without `--state`, it writes no file.
 
-A decoded header that is encoded again gives the same 50 bytes, though only the tests encode headers. It isn't proved that a run finishes, or that it never panics.
+Of every run with `--state`:
+
+- It starts with just the carried flows. Without `--retune`, it takes them only if they were kept with the same table size and timeouts. That `--retune` lifts this refusal, and that a good STATE isn't refused as damaged, are only tested.
+- If there are more carried flows than slots, just the excess is evicted before the first packet, and those are the first in STATE's order.
+- If STATE is refused for a long flow, that flow does span longer than the active timeout, and the timeout that's asked for is the shortest that would do.
+- It saves only after all the records have been written out, and what it hands to the save is just the kept flows and its own table size and timeouts.
+- The exit code is 0, 1 or 3 if the save reported success. Otherwise it's 2, unless a signal, a closed pipe or a panic ended the run.
+- It saves or removes no file but STATE, and creates no other but STATE.lock, which it just locks. If STATE is a link, both go by the file that it leads to. The save is the standard library's, which writes a hidden file beside STATE and renames it. If STATE.lock is a link, it's followed, and refusing one that would create a file elsewhere is only tested.
+
+Of the formats:
+
+- Decoding yields every field of a valid header, and rejects any other header whole.
+- A decoded header that is encoded again gives the same 50 bytes, though only the tests encode headers.
+- A record's line has ten columns, which parse back to its times, addresses, ports, protocol, counts and reason. The addresses parse back to the bytes that the header had.
+- A state that is turned into bytes and back is the same state, and is refused if any one byte was changed.
 
 ## What's checked as it runs
 
-std's `lru` keeps the flows in order, but claims nothing about that order. So the table checks each flow that it updates or removes, and panics if that flow was passed over. The panic may come after a wrong record has been printed. Given that check, these are proved of a run that finishes:
+The standard library's `lru` keeps the flows in order, but claims nothing about that order. So the table checks each flow that it updates or removes, and panics if that flow was passed over. The panic may come after a wrong record has been printed. Given that check, these are proved of a run that finishes:
 
-- Each evicted flow was the least recently seen, counting the carried flows as seen first, in their order.
+- Each evicted flow was the least recently seen, counting the carried flows as seen first, in the order that they were loaded.
 - A flow is written as soon as a packet shows it to be idle. If time has gone backward, it may wait, but only behind a less recently seen flow that is neither idle nor from the future.
 
 Counters are checked for overflow, which would take 2^63 packets.
