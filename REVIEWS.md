@@ -42,3 +42,42 @@ README.md or NOTES.md names each of these. I tried them, and each could hurt a u
 ### What README.md calls proved
 
 In a scratch copy, I made three slips at once: `--retune` wasn't passed to the loading of STATE, loading returned no flows, and saving wrote only three bytes. `stet prove` still passed. README.md had named only the second as a gap, and now names all three.
+
+## 2027-01-07, at 321261f
+
+A second review, of what the one above didn't try. I too found no bug in the command itself, and one more in README.md's job. The two above are still open.
+
+### Bugs
+
+**3. The job loses records, with no warning, when a file's name comes round again.** README.md asks only for "a name that sorts by time", and its own examples are 0900.bin and 0905.bin, which come back each day. A name with a date and a local time does too, when the clocks go back.
+
+- Input: put 0900.bin in closed/, with a 60-byte packet from 0.0.0.1 and one from 0.0.0.2 60 s later, and run the job. Put the next day's 0900.bin there, with one packet from 0.0.0.3, and run it again. Then run `--finish`.
+- The right answer is three records, since SPEC.md counts each packet in exactly one, or else a job that refuses the second file.
+- It did: 0.0.0.1 is in no record, and both jobs exit with 0. The first day's records/0900.csv is replaced, and so is metered/0900.bin, so those records can't be made again.
+
+### For the owner to decide
+
+None of these breaks a rule, but each could hurt a user. I saw them all, except where I say otherwise.
+
+- **A file that has lost bytes can still give made-up records all the way to its end, with exit code 1.** That's the fault that the stop was added for. README.md says that a misplaced header may pass, but not that every one may, so that the stop never comes. Take 2,000 TCP packets of 1,000 bytes, 0.1 s apart, from 200 hosts of one /24 to 198.51.100.7, and cut bytes out at offset 5,000. Each case below gives 1,899 false records, and reports only that the last header is cut short. Of the losses of 1 to 49 bytes, it's the only one that isn't stopped.
+  - From 192.0.2.x, starting at 2027-01-01T18:08:00Z, lose 9 bytes. The totals say 4.1 TB in place of 2 MB. A byte of the time is read as the IP version, and it's 6 for 71 minutes in every 12.7 days. Starting at noon on 2027-01-07, all 49 losses are stopped.
+  - From 192.168.6.x, starting at that noon, lose 28 bytes. The totals say 100 kB. Here the 6 comes from the address.
+  - From 192.0.2.x, with a clock that was never set and says 1970, lose 1 byte. The totals say 486 MB.
+- **The job exits with 0 after a stopped file,** and moves it to metered/ like any other. With 7 bytes lost near the start, it metered 2 of 100,000 packets, and only standard error said so. Exit code 3 was added so that a job could tell.
+- **After README.md's retune, its job fails on every file,** since it gives no options, and the page doesn't say to add them. The message is clear and nothing is lost, but files pile up in closed/.
+- **`--finish | head` can throw the kept flows away.** README.md says that `| head` gives 141, which leaves STATE as it was, but that's so only if the records don't fit in the pipe. With 10 flows it exited with 0 and emptied STATE in 20 of 20 tries, with 500 in 15, and with 756 in none.
+- **Ending a live pipe's run with SIGTERM, under `--state`, counts carried flows twice.** Those that it had written are still in STATE, and the next run writes them again. Discarding the output loses the pipe's packets instead, since a pipe can't be read again.
+- **Two runs can use one set of flows,** if STATE.lock is removed during a run, or STATE has a second name by a hard link. Both exit with 0, and both write the carried flows.
+- **A power cut can lose records for good.** A trace shows that STATE is synced and the records aren't, and the job doesn't sync them either. I didn't cut the power.
+
+### What I tried, and found right
+
+- 4,420 runs of the built program with an error or a signal put into one system call after another, on a new STATE, an old one, `--finish` and `--retune`. Each that exited with 0 or 1 had the right records and STATE. Each other left the old STATE, or, if it was killed or crashed, the new one with all its records. Also low limits on open files and on file size.
+- 4,000 random runs against the program from before `--retune` (a93e6f6), some on a STATE that it had saved. Output, exit codes and STATE were the same, byte for byte.
+- One flow of 4.4 billion packets and over 2^64 bytes, kept in STATE and then finished. A stop at byte 4,500,000,000 of a file. 20,000 FILEs in one run, half of them stopped.
+- 50 million packets through a full table, in order and with 30% late. Memory was the same as for 2 million.
+- A named pipe whose writer comes late, readers of the output and of the totals that stall for 40 s and 20 s, standard input that's already partly read, and a gzipped file or text as a FILE.
+- STATE's folder moved, or STATE replaced by a folder, during a run. STATE's permissions across saves, the longest names, and devices as STATE.
+- The job with an empty file, spaces and `*` in names, a folder among the files, and a records/ that can't be written.
+
+I didn't try a second user, or a network file system.
