@@ -921,6 +921,91 @@ fn expect_no_records(arguments: Str, kept: Str) {
   expect outcome.stderr.lines().last() == kept
 }
 
+// Like `host_header`, but every host sends to port 80.
+fn web_header(host: u8, tick: Int, length: u32) -> List<u8> {
+  var bytes = host_header(host, tick, length)
+  bytes[43] = 80
+  bytes
+}
+
+// Runs a command that has to succeed. Each of `records` is a host, the seconds of its first and
+// last `web_header`, and its packets, bytes and reason. `totals` is a line of standard error.
+fn expect_records(arguments: Str, records: [(u8, Str, Str, Str)], totals: Str) {
+  lines = records.map(((host, first, last, counts)) => {
+    "2023-11-14T22:13:{first}Z,2023-11-14T22:13:{last}Z,10.0.0.{host},30000,10.0.0.9,80,6,{counts}\n"
+  })
+
+  outcome = run_command(arguments)
+  expect outcome.exit_code == 0 and outcome.stdout == csv_of(lines)
+  expect outcome.stderr.lines().has(totals)
+}
+
+test "a retune changes only the values that it's given" with scenarios {
+  a = concat([web_header(1, 0, 60), web_header(2, 1, 40), web_header(1, 2, 1400)])
+  b = concat([
+    web_header(3, 3, 80),
+    web_header(1, 20, 60),
+    web_header(1, 40, 40),
+    web_header(1, 50, 80),
+  ])
+  c = concat([web_header(2, 55, 60), web_header(3, 56, 40), web_header(4, 57, 80)])
+  d = concat([web_header(1, 60, 60), web_header(1, 95, 40)])
+  with_file([], () => {
+    for (name, contents) in [("a", a), ("b", b), ("c", c), ("d", d)] {
+      write_file("{name}.bin", contents)
+    }
+
+    expect_no_records(
+      "--state s --table-size 2 --idle-timeout 2s a.bin",
+      "kept:    packets=3 bytes=1500 flows=2",
+    )
+    expect_records(
+      "--state s --retune --active-timeout 3s b.bin",
+      [
+        (2, "20.065536", "20.065536", "1,40,evicted"),
+        (3, "20.196608", "20.196608", "1,80,idle"),
+        (1, "20.000000", "22.621440", "4,1560,active"),
+      ],
+      "reasons: idle=1 active=1 evicted=1 end=0",
+    )
+
+    // Without --retune, a value that's left out is the default.
+    expect_refusal(
+      "s",
+      "--active-timeout 3s c.bin",
+      "its flows were kept with --table-size 2 --idle-timeout 2s",
+    )
+
+    // A value that's given counts, even if it's the default.
+    expect_no_records(
+      "--state s --retune --table-size 65536 c.bin",
+      "kept:    packets=4 bytes=260 flows=4",
+    )
+    expect_records(
+      "--state s --idle-timeout 2s --active-timeout 3s --finish",
+      [
+        (1, "23.276800", "23.276800", "1,80,end"),
+        (2, "23.604480", "23.604480", "1,60,end"),
+        (3, "23.670016", "23.670016", "1,40,end"),
+        (4, "23.735552", "23.735552", "1,80,end"),
+      ],
+      "carried: packets=4 bytes=260 flows=4",
+    )
+
+    // A state with no flows still has its values, and a missing one has the defaults.
+    expect_records(
+      "--state s --retune --finish d.bin",
+      [(1, "23.932160", "23.932160", "1,60,idle"), (1, "26.225920", "26.225920", "1,40,end")],
+      "reasons: idle=1 active=0 evicted=0 end=1",
+    )
+    expect_records(
+      "--state new --retune --finish d.bin",
+      [(1, "23.932160", "26.225920", "2,100,end")],
+      "reasons: idle=0 active=0 evicted=0 end=1",
+    )
+  })
+}
+
 test "--retune needs a state" with scenarios {
   with_two_files(() => {
     outcome = run_command("--retune a.bin")

@@ -106,6 +106,12 @@ for timeout in "1us", "1001001us", "90m", "99999999h":
     remembered = run(2, "--finish", name="odd")[1].split(b"kept with")[1].split()
     run(0, "--finish", *remembered, name="odd")
 
+# A retune of one timeout leaves a table that's larger than the default as it is.
+write_flows("many", range(100_000))
+run(0, "many", "--table-size", "200000", name="wide")
+totals = run(0, "--retune", "--idle-timeout", "5s", name="wide")[1]
+assert b" evicted=0 " in totals and totals.endswith(b" flows=100000\n"), totals
+
 # Whenever a run is killed, the state is the old one, or the new one after all the records.
 before = saved()
 began = time.monotonic()
