@@ -1126,15 +1126,28 @@ test "a reader that goes away leaves the old values" with scenarios {
 
 test "runs that each have their own values match a simple model" (seed: Int) with scenarios {
   var rng = random.new(seed), now = 10, open = List<List<Sent>>(), kept = [0, 0]
+  defaults = [65_536, 15, 1800]
+  var remembered = defaults
   with_file([], () => {
-    for _ in 0..8 {
-      (slots, idle, active) = (1 + rng.below(4), rng.below(7), rng.below(9))
+    for _ in 0..12 {
+      // Each value is small, or is given as the default, or is left out.
+      var values = remembered, arguments = "--retune"
+      small = [1 + rng.below(4), rng.below(7), rng.below(9)]
+      for at, (option, unit) in [
+        ("table-size", ""),
+        ("idle-timeout", "s"),
+        ("active-timeout", "s"),
+      ] {
+        if rng.below(3) == 0 { continue }
+        values[at] = if rng.below(8) == 0 { defaults[at] } else { small[at] }
+        arguments.add(" --{option} {values[at]}{unit}")
+      }
+
+      [slots, idle, active] = values
       count = if rng.below(4) == 0 { 0 } else { rng.below(13) }
       packets = random_packets(edit rng, edit now, count)
       finish = rng.below(8) == 0
 
-      var arguments =
-        "--retune --table-size {slots} --idle-timeout {idle}s --active-timeout {active}s"
       if count > 0 { arguments.add(" in") }
       if finish { arguments.add(" --finish") }
       write_file("in", file_of(packets))
@@ -1157,6 +1170,11 @@ test "runs that each have their own values match a simple model" (seed: Int) wit
       expect traffic_in(outcome.stderr, "carried:") == kept
       kept = [open.sum(flow => flow.size), open.sum(flow => flow.sum(sent => Int(sent.length)))]
       expect traffic_in(outcome.stderr, "kept:") == kept
+
+      remembered = values
+      saved = state.decode(read_file_bytes("s") else panic("it wasn't saved"))
+      timeouts = Timeouts { idle: idle * 1s, active: active * 1s }
+      expect saved?.settings == Settings { table_size: slots, timeouts }
     }
   })
 }
