@@ -2,12 +2,12 @@
 
 ## Open questions about the spec
 
-- **May a record be longer than the active timeout after `--retune` has shortened it?** The ticket says that a retuned run isn't refused for its timeouts, and the spec that no record spans longer than the active timeout. A kept flow that already spans longer than the new value can't meet both: STATE has only its sums, so it can't be split. For now rule 2 wins, and such a run is refused, with the shortest timeout that would do. So where some flows are always long, a much shorter active timeout still takes `--finish` first. The alternative is to write just those flows at once as `active`, and let rule 2 judge them by the old timeout.
+None.
 
 ## Rules that must always hold
 
 1. Every packet's bytes are counted in exactly one record, of its own flow, which a later run writes if the flow is kept in STATE. So in a run that finishes, `carried` plus `file` equals `records` plus `kept`, in packets and in bytes. If a file is stopped, that goes for its packets before the stop.
-2. No record covers a span longer than the active timeout, even if its flow was carried. That's the timeout of the run that writes it, also after `--retune`.
+2. No record covers a span longer than the active timeout, even if its flow was carried. That's the timeout of the run that writes it, so a retune to one that a kept flow has passed is refused.
 3. The table never holds more flows than its size, carried ones included, even if `--retune` has made it smaller.
 4. A flow is never cut short without cause: it went idle, it ran too long, its slot was needed, a file was stopped, or the last file ended in a run that keeps no flows.
 5. When a slot is needed, the least recently seen flow goes first.
@@ -20,6 +20,7 @@
 12. No run changes a FILE.
 13. STATE holds nothing of ended flows.
 14. A run without `--state` writes no file. One with it changes only STATE and its lock. The new STATE is written under a hidden name beside it and then renamed, since rule 11 needs that.
+15. A retune changes only the values that it's given.
 
 ## Other rules
 

@@ -88,11 +88,11 @@ out/flowmeter --state meter.state --retune --table-size 200000 --idle-timeout 5s
 out/flowmeter --state meter.state --table-size 200000 --idle-timeout 5s 0905.bin > 0905.csv
 ```
 
-The run starts with the kept flows, in their order, and meters by its own three values. **One that you leave out is the default,** and not what STATE had. STATE then remembers all three, so later runs give those, without `--retune`. A run that exits with 2 or 141 leaves the old ones. `--retune` needs `--state`, and may go with `--finish`.
+The run starts with the kept flows, in their order, and changes only the values that it's given. **One that you leave out stays as STATE remembers it,** even if STATE has no flows, and is the default only if STATE is missing. STATE then remembers all three. Later runs either give `--retune` and no values, or give each that isn't the default, since without `--retune` one that's left out is the default. A run that exits with 2 or 141 leaves the old ones. `--retune` needs `--state`, and may go with `--finish`.
 
 - **A smaller table** may not hold all the kept flows. The least recently seen are then written at once as `evicted`, until the rest fit. So keep the output of a retune, even if it has no FILE.
 - **A new timeout** ends no flow until a packet comes.
-- **A shorter active timeout is refused if a kept flow already spans longer,** since that flow can't be split and no record may be so long. The message gives the shortest timeout that would do. Use that, or try again after a later file, or else `--finish` with the old values first.
+- **A shorter active timeout is refused if a kept flow already spans longer,** since that flow can't be split and no record may be so long. The message gives the shortest timeout that would do. Use that, or else `--finish` first. A much shorter timeout takes `--finish`, since waiting doesn't help on a busy link, where some flow is always long.
 
 ## The file
 
@@ -149,7 +149,8 @@ Of a run that finishes:
 Of every run:
 
 - Without `--keep-going`, after two rejected headers in a row, it doesn't ask for another header from that file.
-- It meters by the table size, the timeouts and the `--keep-going` of the command line. The table never holds more flows than `--table-size`, carried ones included.
+- It meters by the table size, the timeouts and the `--keep-going` of the command line. A value that's left out is the default, or with `--retune` that of the STATE that was loaded, if one was.
+- The table never holds more flows than its size, carried ones included.
 - No record spans longer than the active timeout, even if packets are out of order or its flow was carried.
 - A flow is ended only if the reason in its record is true. It's `evicted` only when a new flow finds the table full, or there are more carried flows than slots. `idle` goes by the time of the packet being read, so one wrong timestamp can end flows that are still busy.
 - A packet never joins a flow that it's more than the idle timeout away from.
@@ -186,7 +187,7 @@ Counters are checked for overflow, which would take 2^63 packets.
 - That the order check never fires, and the order in which idle flows and the final flush are written. The whole command is compared with simple models, on packets in order of time and out of it, and on a file of 300,000 packets.
 - That a stopped run exits while its pipe is still open.
 - That runs on one STATE give the records of one run, in the same order, and of the joined files. This is tried on random files, with late packets and damage, and on the large one.
-- That retuned runs give the records of a simple model, in order, on random files and on the large one. Also that a STATE from before `--retune` still opens.
+- That retuned runs give the records of a simple model, in order, whichever values are left out, on random files and on the large one. Also that a STATE from before `--retune` still opens.
 - That a run that is refused, fails or is killed leaves STATE as it should, with a kill, a power cut or a disk error at each step of a save. Also that the lock keeps other runs out, and that a STATE is refused if it's cut short, isn't a state or is a FILE.
 - The options' names and defaults, opening FILE, and the exit code for a wrong command line.
 - The names of the columns.

@@ -17,16 +17,19 @@ const exit_rejected_headers: u8 = 1
 const exit_failed: u8 = 2
 const exit_stopped: u8 = 3
 
+// The help in Options gives these too.
+const defaults = Settings { table_size: 65_536, timeouts: Timeouts { idle: 15s, active: 30m } }
+
 // Builds flow records from files of packet headers, or from standard input if FILE is -.
 data Options {
   files: List<cli.FileOrDash>,
-  table_size: Capacity = 65_536,  // hold at most N flows at once
-  idle_timeout: Timeout = 15s,  // end a flow that has no packets for longer than this
-  active_timeout: Timeout = 30m,  // let no record span longer than this
+  table_size: Capacity?,  // hold at most N flows at once (65536 by default)
+  idle_timeout: Timeout?,  // end a flow that has no packets for longer than this (15s by default)
+  active_timeout: Timeout?,  // let no record span longer than this (1800s by default)
   keep_going: Bool,  // don't stop at two rejected headers in a row
   state: cli.File?,  // start with the flows kept in this file, and keep the open ones
   finish: Bool,  // write the open flows, and keep none in STATE
-  retune: Bool,  // let STATE's flows go on with another table size or other timeouts
+  retune: Bool,  // go on with STATE's table size and timeouts, except for those that are given
 }
   where finish or retune or not files.is_empty(), "a FILE is needed",
     files.size <= 1 or files.all(file => file.file() is not none),
@@ -36,10 +39,14 @@ data Options {
 
 Options is cli.Cli { files as "FILE", state as "--state STATE" }
 
-fn Options.settings(self) -> Settings {
+// The values that were given, with those of `fallback` for any that were left out.
+fn Options.settings(self, fallback: Settings) -> Settings {
   Settings {
-    table_size: @table_size,
-    timeouts: Timeouts { idle: @idle_timeout, active: @active_timeout },
+    table_size: @table_size else fallback.table_size,
+    timeouts: Timeouts {
+      idle: @idle_timeout else fallback.timeouts.idle,
+      active: @active_timeout else fallback.timeouts.active,
+    },
   }
 }
 
@@ -85,20 +92,37 @@ fn lock_beside(state_path: Path) -> Path { "{state_path}.lock" }
 claim never uses Stdout except [cli.read, cli.report, meter_files]
 claim before meter_files(_, _, _) { meter_files never called }
 
-// Every packet goes to a meter that has the table size and the timeouts of the command line.
+// Every packet goes to a meter that has the table size and the timeouts that the user asked for.
 claim before Meter.count(counting, _) {
-  last cli.read<Options>(_, _, _, _, _) returned options and follows(counting, options)
+  last cli.read<Options>(_, _, _, _, _) returned options
+    and is_asked_for(settings_of(counting), options)
 }
 
-// Only the command line can choose the files, or turn off the stop.
-claim before meter_files(used, _, _) {
-  last cli.read<Options>(_, _, _, _, _) returned options and identical(used, options)
+// Only the command line can choose the files, turn off the stop or change a value.
+claim before meter_files(used, flow_meter, _) {
+  last cli.read<Options>(_, _, _, _, _) returned options
+    and identical(used, options)
+    and is_asked_for(settings_of(flow_meter), options)
 }
 
-spec fn follows(flow_meter: Meter, options: Options) -> Bool {
-  flow_meter.flows.capacity == options.table_size
-    and flow_meter.timeouts.idle == options.idle_timeout
-    and flow_meter.timeouts.active == options.active_timeout
+// Only the command line can change a value: from what the state had if the run retunes one, and
+// otherwise from the default.
+spec fn is_asked_for(settings: Settings, options: Options) -> Bool {
+  if options.retune and last StateFile.load returned some(saved) {
+    changes_just_the_given(saved.settings, settings, options)
+  } else {
+    changes_just_the_given(defaults, settings, options)
+  }
+}
+
+spec fn changes_just_the_given(before: Settings, now: Settings, options: Options) -> Bool {
+  now.table_size == (options.table_size else before.table_size)
+    and now.timeouts.idle == (options.idle_timeout else before.timeouts.idle)
+    and now.timeouts.active == (options.active_timeout else before.timeouts.active)
+}
+
+spec fn settings_of(flow_meter: Meter) -> Settings {
+  Settings { table_size: flow_meter.flows.capacity, timeouts: flow_meter.timeouts }
 }
 
 // Meters each file in its turn, and then writes or keeps the flows that are left. `evicted` is
@@ -106,11 +130,11 @@ spec fn follows(flow_meter: Meter, options: Options) -> Bool {
 //
 // It holds only the table in memory, so the files can be any size.
 fn meter_files(options: Options, take flow_meter: Meter, evicted: [Record]) -> Totals {
-  proved require follows(flow_meter, options)
   proved require flow_meter.packets == [] and flow_meter.records == evicted
   proved require has_no_end(evicted)
 
   spec carried = (old flow_meter).carried
+  spec settings = settings_of(old flow_meter)
 
   // Nothing writes to the input. That would make `io.holds` false, and the claims that use it
   // empty.
@@ -144,19 +168,19 @@ fn meter_files(options: Options, take flow_meter: Meter, evicted: [Record]) -> T
   }
 
   // The table never holds more flows than the user allowed.
-  claim has_fit_in(options.table_size)
+  claim has_fit_in(settings.table_size)
 
   // In a run that finishes, each evicted flow was the least recently seen, and no idle one stayed.
   claim if succeeds { has_ended_the_right_flows() }
 
   // No record that is written spans longer than the user's active timeout.
   claim before report.record_line(record) {
-    meter.lasts_at_most(record.flow, options.active_timeout)
+    meter.lasts_at_most(record.flow, settings.timeouts.active)
   }
 
   claim if succeeds {
     every record in result.written_or_kept() {
-      meter.lasts_at_most(record.flow, options.active_timeout)
+      meter.lasts_at_most(record.flow, settings.timeouts.active)
     }
   }
 
@@ -180,7 +204,9 @@ fn meter_files(options: Options, take flow_meter: Meter, evicted: [Record]) -> T
 
   var totals = Totals.new()
   for at, file in options.files {
-    invariant follows(flow_meter, options) and flow_meter.carried == carried and totals.kept == []
+    invariant settings_of(flow_meter) == settings
+      and flow_meter.carried == carried
+      and totals.kept == []
     invariant totals.files.size == at and has_metered(totals.files, options)
     invariant if flow_meter.flows.has_oldest_first() { has_ended_the_right_flows() }
     invariant totals.packets == flow_meter.packets
@@ -194,7 +220,7 @@ fn meter_files(options: Options, take flow_meter: Meter, evicted: [Record]) -> T
     invariant if has_just_stopped() { flow_meter.flows.flows().size == 0 }
     invariant totals.files.any(earlier => earlier.stopped_at is not none)
       or has_no_end(totals.records)
-    invariant has_fit_in(options.table_size)
+    invariant has_fit_in(settings.table_size)
 
     var input = io.reader_or_stdin(file.path())
     if at == 0 { start_output(evicted, edit totals) }
@@ -227,12 +253,13 @@ fn meter_input(
   edit totals: Totals,
 ) -> FileTotals {
   proved require input.position() == 0 and input.end == system.no_limit
-  proved require follows(flow_meter, options)
   proved require totals.packets == flow_meter.packets and totals.records == flow_meter.records
 
-  claim follows(flow_meter, options) and flow_meter.carried == old flow_meter.carried
+  spec settings = settings_of(old flow_meter)
+
+  claim settings_of(flow_meter) == settings and flow_meter.carried == old flow_meter.carried
   claim totals.files == old totals.files and totals.kept == old totals.kept
-  claim has_fit_in(options.table_size)
+  claim has_fit_in(settings.table_size)
   claim if has_no_end(old totals.records) { has_no_end(totals.records) }
 
   // It prints a line for each record that it adds, and nothing else.
@@ -282,7 +309,7 @@ fn meter_input(
   var metered = FileTotals { name: input.name }
   var just_rejected: Int? = none  // The offset of the previous header, if it was rejected.
   while input.fill(header.size) > 0 {
-    invariant follows(flow_meter, options) and flow_meter.carried == old flow_meter.carried
+    invariant settings_of(flow_meter) == settings and flow_meter.carried == old flow_meter.carried
     invariant input.name == old input.name == metered.name and input.end == system.no_limit
     invariant every file: List<u8> {
       if io.holds(input.name, file) {
@@ -469,7 +496,7 @@ fn run(options: Options) -> Totals {
     }
   }
 
-  settings = options.settings()
+  settings = options.settings(defaults)
   totals = meter_files(options, Meter.new(settings.table_size, settings.timeouts), evicted: [])
   print_totals(totals.summary())
   totals
@@ -480,19 +507,23 @@ fn run_with_state(options: Options, name: cli.File) -> Totals {
   // order.
   claim before meter_files(_, resumed, _) {
     last StateFile.load returned loaded
-      and resumed.carried == loaded.flows.map(kept => kept.flow())
-      and (options.retune or loaded.flows.is_empty() or loaded.settings == options.settings())
+      and if loaded is some(saved) {
+        resumed.carried == saved.flows.map(kept => kept.flow())
+          and (options.retune or saved.flows.is_empty() or saved.settings == settings_of(resumed))
+      } else {
+        resumed.carried == []
+      }
   }
 
   // Only the flows that the table has no slots for are ended before the first packet.
   claim before meter_files(_, resumed, evicted) {
-    meter.evicts_the_excess(evicted, resumed.carried, options.table_size)
+    meter.evicts_the_excess(evicted, resumed.carried, resumed.flows.capacity)
   }
 
   claim before StateFile.save(_, saved, _) {
     last meter_files returned metered
       and saved.flows == metered.kept.map(flow => KeptFlow.of(flow))
-      and saved.settings == options.settings()
+      and is_asked_for(saved.settings, options)
   }
 
   // The `carried` line counts the flows that the meter started with.
@@ -500,9 +531,16 @@ fn run_with_state(options: Options, name: cli.File) -> Totals {
     shown.balances(shown_as_carried)
   }
 
-  settings = options.settings()
+  // A state is judged by the values that the run would meter by.
+  claim before state_file.check_usable(_, settings, retune) {
+    is_asked_for(settings, options) and retune == options.retune
+  }
+
   file = StateFile.open(name, options.files)
-  carried = file.load(settings, options.retune).flows.map(kept => kept.flow())
+  previous = file.load() else State { settings: defaults, flows: [] }
+  settings = options.settings(if options.retune { previous.settings } else { defaults })
+  state_file.check_usable(previous, settings, options.retune)
+  carried = previous.flows.map(kept => kept.flow())
   (flow_meter, evicted) =
     Meter.resume(settings.table_size, settings.timeouts, carried) else fail Problem.damaged
   totals = meter_files(options, flow_meter, evicted)

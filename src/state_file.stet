@@ -67,25 +67,36 @@ fn is_same_file(path: Path, input: cli.FileOrDash) -> Bool {
   io.is_same_file(path, input.path() else "/dev/stdin") catch _ { false }
 }
 
-// Returns the state that a run with these settings starts from. With `retune`, its flows may have
-// been kept with others.
-pub fn StateFile.load(self, settings: Settings, retune: Bool) -> State {
+// Returns none if the state is missing.
+pub fn StateFile.load(self) -> State? {
   claim if succeeds {
-    retune or result.flows.is_empty() or result.settings == settings
+    if @previous is none {
+      result is none
+    } else {
+      last state.decode(_) returned some(saved) and result == saved
+    }
+  }
+
+  file = try @previous
+  contents = file.read_all() catch e { fail Problem.inaccessible(e) }
+  state.decode(contents) else fail Problem.damaged
+}
+
+// Fails unless a run with these settings can start from `saved`. With `retune`, its flows may have
+// been kept with others.
+pub fn check_usable(saved: State, settings: Settings, retune: Bool) {
+  claim if succeeds {
+    retune or saved.flows.is_empty() or saved.settings == settings
   }
 
   // A retuned run is refused for its values only if they would make a record too long.
   claim if retune { never fails Problem.other_settings(_, _) }
   claim if fails Problem.flow_too_long(span) {
     span > settings.timeouts.active
-      and last state.decode(_) returned some(saved)
       and (any flow in saved.flows { flow.last - flow.first == span })
       and every flow in saved.flows { flow.last - flow.first <= span }
   }
 
-  file = @previous else return State { settings, flows: [] }
-  contents = file.read_all() catch e { fail Problem.inaccessible(e) }
-  saved = state.decode(contents) else fail Problem.damaged
   if not retune and not saved.flows.is_empty() and saved.settings != settings {
     fail Problem.other_settings(saved.settings, settings)
   }
@@ -95,7 +106,6 @@ pub fn StateFile.load(self, settings: Settings, retune: Bool) -> State {
   // A kept flow can't be split, and no record may span longer than the active timeout.
   span = saved.longest_span()
   if span > settings.timeouts.active { fail Problem.flow_too_long(span) }
-  saved
 }
 
 // Looks only at the file's start, since a file of headers that's given by mistake may be huge.
