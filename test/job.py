@@ -1,0 +1,88 @@
+#!/usr/bin/env python3
+"""Tests the job for rotated files, as it stands in README.md, with the built program, $PROGRAM."""
+import os
+import pathlib
+import re
+import struct
+import subprocess
+import tempfile
+
+PROGRAM = os.environ["PROGRAM"]
+README = (pathlib.Path(__file__).resolve().parent.parent / "README.md").read_text()
+JOB = pathlib.Path("job.sh").resolve()
+JOB.write_text(re.search(r"```sh\n(#!/bin/sh\n.*?)```", README, re.DOTALL)[1])
+
+
+def packet(host, second):
+    """The header of 60 bytes from 0.0.0.`host`."""
+    return struct.pack(">Q12xI20xBBI", (1_700_000_000 + second) * 1_000_000, host, 4, 17, 60)
+
+
+def one_run(files):
+    """The records of one run of the command on files with these contents."""
+    folder = pathlib.Path(tempfile.mkdtemp(dir="."))
+    paths = [folder / f"{index}" for index in range(len(files))]
+    for path, contents in zip(paths, files):
+        path.write_bytes(contents)
+    return subprocess.run([PROGRAM, *paths], capture_output=True).stdout.splitlines()[1:]
+
+
+class Site:
+    """A new folder that the job runs in, with these files in closed/."""
+
+    def __init__(self, files):
+        self.path = pathlib.Path(tempfile.mkdtemp(dir=".")).resolve()
+        for folder in "closed", "out":
+            (self.path / folder).mkdir()
+        (self.path / "out/flowmeter").symlink_to(PROGRAM)
+        for name, contents in files.items():
+            self.close(name, contents)
+
+    def close(self, name, contents):
+        (self.path / "open").write_bytes(contents)
+        (self.path / "open").rename(self.path / "closed" / name)
+
+    def start(self):
+        return subprocess.Popen(["sh", JOB], cwd=self.path, stderr=subprocess.PIPE, text=True)
+
+    def run(self, code):
+        """Runs the job, checks its exit code and returns its standard error."""
+        job = self.start()
+        err = job.communicate(timeout=60)[1]
+        assert job.returncode == code, (job.returncode, code, err)
+        return err
+
+    def files(self, folder):
+        return {path.name: path.read_bytes() for path in sorted((self.path / folder).glob("*"))}
+
+    def everything(self):
+        paths = (path for path in self.path.rglob("*") if path.is_file() and not path.is_symlink())
+        return {path: (path.stat().st_ino, path.read_bytes()) for path in paths}
+
+    def records(self):
+        return [line for csv in self.files("records").values() for line in csv.splitlines()[1:]]
+
+    def finish(self):
+        """Finishes the flows, and returns all the records."""
+        command = [PROGRAM, "--state", "meter.state", "--finish"]
+        last = subprocess.run(command, cwd=self.path, capture_output=True, check=True)
+        return self.records() + last.stdout.splitlines()[1:]
+
+
+def test_a_name_that_comes_round_again():
+    first_day, next_day = packet(1, 0) + packet(2, 60), packet(3, 86_400)
+    site = Site({"0900.bin": first_day})
+    site.run(0)
+    site.close("0900.bin", next_day)
+    before = site.everything()
+    assert "closed/0900.bin" in site.run(2)
+    assert site.everything() == before
+
+    (site.path / "closed/0900.bin").rename(site.path / "closed/0900b.bin")
+    site.run(0)
+    assert site.finish() == one_run([first_day, next_day])
+
+
+for name, test in list(globals().items()):
+    if name.startswith("test_"):
+        test()
