@@ -2,6 +2,7 @@
 """Tests the job for rotated files, as it stands in README.md, with the built program, $PROGRAM."""
 import os
 import pathlib
+import random
 import re
 import struct
 import subprocess
@@ -81,6 +82,42 @@ def test_a_name_that_comes_round_again():
     (site.path / "closed/0900.bin").rename(site.path / "closed/0900b.bin")
     site.run(0)
     assert site.finish() == one_run([first_day, next_day])
+
+
+def test_no_history_of_names_costs_a_record_or_a_metered_file():
+    for seed in range(10):
+        rng, site = random.Random(seed), Site({})
+        metered, records = [], []
+        for day in range(8):
+            for name in rng.sample(["a", "b", "c d", "-e", "*", "f.bin", "g\n"], rng.randrange(4)):
+                contents = b"".join(packet(rng.randrange(3), day * 10) for _ in range(rng.randrange(3)))
+                site.close(f"{name}.bin", contents)
+
+            before = {folder: site.files(folder) for folder in ("closed", "records", "metered")}
+            taken = {name[:-4] for name in before["records"] | before["metered"]}
+            names = list(before["closed"])
+            count = next((at for at, name in enumerate(names) if name[:-4] in taken), len(names))
+            done, left = names[:count], names[count:]
+            err = site.run(2 if left else 0)
+            assert not left or f"closed/{left[0]}" in err, err
+
+            assert site.files("closed") == {name: before["closed"][name] for name in left}
+            assert site.files("metered") == before["metered"] | {name: before["closed"][name] for name in done}
+            now = site.files("records")
+            assert now == before["records"] | {f"{name[:-4]}.csv": now[f"{name[:-4]}.csv"] for name in done}
+            metered += [before["closed"][name] for name in done]
+            records += [line for name in done for line in now[f"{name[:-4]}.csv"].splitlines()[1:]]
+
+            # The operator takes some files away, which may free their names.
+            for folder in before:
+                for name in site.files(folder):
+                    if rng.random() < 0.4:
+                        (site.path / folder / name).unlink()
+
+        for folder in "closed", "records":
+            for name in site.files(folder):
+                (site.path / folder / name).unlink()
+        assert records + site.finish() == one_run(metered), seed
 
 
 for name, test in list(globals().items()):
