@@ -21,6 +21,7 @@ None.
 13. STATE holds nothing of ended flows.
 14. A run without `--state` writes no file. One with it changes only STATE and its lock. The new STATE is written under a hidden name beside it and then renamed, since rule 11 needs that.
 15. A retune changes only the values that it's given.
+16. README.md's job never replaces or removes a metered file or its records.
 
 ## Other rules
 

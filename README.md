@@ -50,22 +50,33 @@ Two more lines of totals count the flows that the run started with, and those th
     carried: packets=3 bytes=1520 flows=2
     kept:    packets=1 bytes=40 flows=1
 
-A run that exits with 0, 1 or 3 has saved STATE. One that exits with 2 or 141 has left it as it was, so discard its output, even if that includes totals, and repeat it. This job meters each file as it's closed. Have the probe move the file into closed/, under a name that sorts by time, and then run the job:
+A run that exits with 0, 1 or 3 has saved STATE. One that exits with 2 or 141 has left it as it was, so discard its output, even if that includes totals, and repeat it. This job meters each file as it's closed. Have the probe move the file into closed/, under a name that sorts by time and never repeats, such as 20270107T090000Z.bin with the date and time in UTC, and then run the job:
 
 ```sh
 #!/bin/sh
+say() { printf 'job: %s\n' "$1" >&2; }
+fail() { say "$1"; exit 2; }
+has() { [ -e "$1" ] || [ -L "$1" ]; }
+
 mkdir -p records metered
 for file in closed/*.bin; do
-  [ -e "$file" ] || break
+  has "$file" || break
+  name=${file#closed/}
+  name=${name%.bin}
+  if has "records/$name.csv" || has "metered/$name.bin"; then
+    fail "refused $file, since records/ or metered/ already has that name"
+  fi
   part=records/part.$$
   out/flowmeter --state meter.state "$file" > "$part"
   case $? in
-    0 | 1 | 3) mv "$part" "records/$(basename "$file" .bin).csv" && mv "$file" metered/ || exit ;;
+    0 | 1 | 3) mv "$part" "records/$name.csv" && mv "$file" metered/ || exit ;;
     2 | 141) rm "$part"; exit 1 ;;  # The next job starts with this file.
     *) echo "killed while metering $file, which may have been counted" >&2; exit 1 ;;
   esac
 done
 ```
+
+**The job refuses a file whose name it still has records or a metered file for,** since a name can't tell a new file from a copy. It names that file, and leaves it and the later ones in closed/. Remove the file if it's a copy, or else give it a new name that sorts in its turn.
 
 When the probe is shut down, `out/flowmeter --state meter.state --finish` writes the last flows.
 
@@ -83,9 +94,9 @@ A STATE is refused, with exit code 2 and nothing on standard output, if:
 `--retune` lets the flows in STATE go on with other values. Give it once, with the next file or between two:
 
 ```sh
-out/flowmeter --state meter.state 0900.bin > 0900.csv
+out/flowmeter --state meter.state 20270107T090000Z.bin > 20270107T090000Z.csv
 out/flowmeter --state meter.state --retune --table-size 200000 --idle-timeout 5s > retune.csv
-out/flowmeter --state meter.state --table-size 200000 --idle-timeout 5s 0905.bin > 0905.csv
+out/flowmeter --state meter.state --table-size 200000 --idle-timeout 5s 20270107T090500Z.bin > 20270107T090500Z.csv
 ```
 
 The run starts with the kept flows, in their order, and changes only the values that it's given. **One that you leave out stays as STATE remembers it,** even if STATE has no flows, and is the default only if STATE is missing. STATE then remembers all three. Later runs either give `--retune` and no values, or give each that isn't the default, since without `--retune` one that's left out is the default. A run that exits with 2 or 141 leaves the old ones. `--retune` needs `--state`, and may go with `--finish`.
@@ -121,7 +132,7 @@ Nothing after them in that file is metered, reported or counted, and the run doe
 
 ## Limits
 
-- **A file that's given twice is counted twice,** in one run or in two. STATE doesn't remember which files it has seen.
+- **A file that's given twice is counted twice,** in one run or in two. STATE doesn't remember which files it has seen. The job goes only by names, so it counts a copy again if that has a new name, or if both the first one's records and its metered file have been taken away.
 - **A killed run may or may not have saved STATE.** It leaves the old one or the new one, whole, and the new one only if all its records were written. To be able to repeat such a run, copy STATE first and put the copy back. It may also leave part of a new STATE in a hidden file beside it, which the next save removes. The records aren't synced to disk, so a power cut can lose some that STATE no longer has.
 - **Some damage passes as valid.** A header has no checksum, so one that is half one packet and half another, or has a changed byte in its time, addresses or length, can be metered as a real packet. Its record may have false addresses or a huge byte count. That can happen to the header where bytes were lost, just before a stop, and to any misplaced header that passes before two in a row have been rejected. If the bytes that were lost are a multiple of 50, the later headers stay in place, so the file isn't stopped and may exit with 0. Nor is it stopped by a loss so near the end that only one header is rejected.
 - **Timestamps may go backward,** and no header is rejected for a jump in time. One from far in the future looks like a long silence, so it may end every open flow as `idle`.
