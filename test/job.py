@@ -16,7 +16,7 @@ JOB.write_text(re.search(r"```sh\n(#!/bin/sh\n.*?)```", README, re.DOTALL)[1])
 
 def packet(host, second):
     """The header of 60 bytes from 0.0.0.`host`."""
-    return struct.pack(">Q12xI20xBBI", (1_700_000_000 + second) * 1_000_000, host, 4, 17, 60)
+    return struct.pack(">Q12xI20xBBI", (1_700_000_000 + second) * 1_000_000 + 32, host, 4, 17, 60)
 
 
 def one_run(files):
@@ -118,6 +118,14 @@ def test_no_history_of_names_costs_a_record_or_a_metered_file():
             for name in site.files(folder):
                 (site.path / folder / name).unlink()
         assert records + site.finish() == one_run(metered), seed
+
+
+def test_a_stopped_file():
+    whole = b"".join(packet(host, 0) for host in range(100_000))
+    files = {"0000.bin": whole[:110] + whole[117:], "0001.bin": packet(1, 60)}
+    site = Site(files)
+    assert "closed/0000.bin was stopped" in site.run(3)
+    assert site.files("metered") == files and site.finish() == one_run(files.values())
 
 
 for name, test in list(globals().items()):
