@@ -1,5 +1,6 @@
 #!/usr/bin/env python3
 """Tests the job for rotated files, as it stands in README.md, with the built program, $PROGRAM."""
+import itertools
 import os
 import pathlib
 import random
@@ -12,6 +13,7 @@ PROGRAM = os.environ["PROGRAM"]
 README = (pathlib.Path(__file__).resolve().parent.parent / "README.md").read_text()
 JOB = pathlib.Path("job.sh").resolve()
 JOB.write_text(re.search(r"```sh\n(#!/bin/sh\n.*?)```", README, re.DOTALL)[1])
+REJECTED = bytes(50)
 
 
 def packet(host, second):
@@ -25,7 +27,7 @@ def one_run(files):
     paths = [folder / f"{index}" for index in range(len(files))]
     for path, contents in zip(paths, files):
         path.write_bytes(contents)
-    return subprocess.run([PROGRAM, *paths], capture_output=True).stdout.splitlines()[1:]
+    return subprocess.run([PROGRAM, os.devnull, *paths], capture_output=True).stdout.splitlines()[1:]
 
 
 class Site:
@@ -126,6 +128,25 @@ def test_a_stopped_file():
     site = Site(files)
     assert "closed/0000.bin was stopped" in site.run(3)
     assert site.files("metered") == files and site.finish() == one_run(files.values())
+
+
+def test_the_exit_code_is_that_of_one_run_on_the_same_files():
+    # None stands for a folder, which can't be read.
+    kinds = [packet(1, 0), packet(2, 0) + REJECTED, packet(3, 0) + 2 * REJECTED, None]
+    for files in itertools.product(kinds, repeat=3):
+        site, paths = Site({}), [f"closed/{index}.bin" for index in range(3)]
+        for path, contents in zip(paths, files):
+            (site.path / path).mkdir() if contents is None else (site.path / path).write_bytes(contents)
+
+        command = subprocess.run([PROGRAM, *paths], cwd=site.path, capture_output=True, text=True)
+        err = site.run(command.returncode)
+        assert re.findall(r"(\S+) was stopped", err) == re.findall(r"(\S+): stopped at", command.stderr), err
+
+        readable = list(itertools.takewhile(lambda contents: contents is not None, files))
+        assert list(site.files("metered").values()) == readable
+        for path in paths[len(readable) :]:
+            (site.path / path).rename(site.path / f"{path}.aside")
+        assert site.finish() == one_run(readable)
 
 
 for name, test in list(globals().items()):
