@@ -54,6 +54,10 @@ A run that exits with 0, 1 or 3 has saved STATE. One that exits with 2 or 141 ha
 
 ```sh
 #!/bin/sh
+set -eu
+trap 'exit 2' EXIT  # Whatever fails, that's the exit code.
+worst=0
+
 say() { printf 'job: %s\n' "$1" >&2; }
 fail() { say "$1"; exit 2; }
 has() { [ -e "$1" ] || [ -L "$1" ]; }
@@ -67,14 +71,24 @@ for file in closed/*.bin; do
     fail "refused $file, since records/ or metered/ already has that name"
   fi
   part=records/part.$$
-  out/flowmeter --state meter.state "$file" > "$part"
-  case $? in
-    0 | 1 | 3) mv "$part" "records/$name.csv" && mv "$file" metered/ || exit ;;
-    2 | 141) rm "$part"; exit 1 ;;  # The next job starts with this file.
-    *) echo "killed while metering $file, which may have been counted" >&2; exit 1 ;;
+  code=0
+  out/flowmeter --state meter.state "$file" > "$part" || code=$?
+  case $code in
+    0 | 1 | 3) ;;
+    2 | 141) rm "$part"; fail "couldn't meter $file" ;;  # The next job starts with this file.
+    *) fail "killed while metering $file, which may have been counted" ;;
   esac
+  mv "$part" "records/$name.csv"
+  mv "$file" metered/
+  if [ "$code" = 3 ]; then say "$file was stopped, so only its start is metered"; fi
+  if [ "$code" -gt "$worst" ]; then worst=$code; fi
 done
+
+trap - EXIT
+exit "$worst"
 ```
+
+The job exits as the command does: with 2 for a failure or a refusal, or else 3 if a file was stopped, 1 if a header was rejected, and otherwise 0. It names a stopped file on standard error, and goes on with the later ones.
 
 **The job refuses a file whose name it still has records or a metered file for,** since a name can't tell a new file from a copy. It names that file, and leaves it and the later ones in closed/. Remove the file if it's a copy, or else give it a new name that sorts in its turn.
 
