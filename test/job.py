@@ -1,5 +1,6 @@
 #!/usr/bin/env python3
 """Tests the job for rotated files, as it stands in README.md, with the built program, $PROGRAM."""
+import contextlib
 import itertools
 import os
 import pathlib
@@ -8,12 +9,40 @@ import re
 import struct
 import subprocess
 import tempfile
+import time
 
 PROGRAM = os.environ["PROGRAM"]
 README = (pathlib.Path(__file__).resolve().parent.parent / "README.md").read_text()
 JOB = pathlib.Path("job.sh").resolve()
 JOB.write_text(re.search(r"```sh\n(#!/bin/sh\n.*?)```", README, re.DOTALL)[1])
 REJECTED = bytes(50)
+
+# The job runs every command through this. There is a moment before each and one after it, which are
+# listed in the file `moments`. At the one numbered $PAUSE_AT, it waits until `paused` is removed.
+TOOLS = pathlib.Path("tools").resolve()
+TOOLS.mkdir()
+(TOOLS / "flowmeter").write_text("""#!/bin/sh
+tool=${0##*/}
+[ "$tool" != flowmeter ] || tool=$PROGRAM
+[ -n "${PAUSE_AT-}" ] || exec "$tool" "$@"
+PATH=$REAL_PATH
+moment() {
+  echo "$*" >> moments
+  count=0
+  while read -r _; do count=$((count + 1)); done < moments
+  [ "$count" = "$PAUSE_AT" ] || return 0
+  : > paused
+  for _ in $(seq 6000); do [ -e paused ] || break; sleep 0.01; done
+}
+moment before "${0##*/}" "$@"
+"$tool" "$@"
+code=$?
+moment after "${0##*/}" "$@"
+exit "$code"
+""")
+(TOOLS / "flowmeter").chmod(0o755)
+for tool in "mkdir", "mv", "rm":
+    (TOOLS / tool).symlink_to("flowmeter")
 
 
 def packet(host, second):
@@ -30,6 +59,19 @@ def one_run(files):
     return subprocess.run([PROGRAM, os.devnull, *paths], capture_output=True).stdout.splitlines()[1:]
 
 
+def expect_exit(job, code):
+    """Waits for a job, checks its exit code and returns its standard error."""
+    err = job.communicate(timeout=60)[1]
+    assert job.returncode == code, (job.returncode, code, err)
+    return err
+
+
+def let_run(job):
+    """Gives a job the time to end, unless it's waiting for another."""
+    with contextlib.suppress(subprocess.TimeoutExpired):
+        job.wait(timeout=0.3)
+
+
 class Site:
     """A new folder that the job runs in, with these files in closed/."""
 
@@ -37,7 +79,7 @@ class Site:
         self.path = pathlib.Path(tempfile.mkdtemp(dir=".")).resolve()
         for folder in "closed", "out":
             (self.path / folder).mkdir()
-        (self.path / "out/flowmeter").symlink_to(PROGRAM)
+        (self.path / "out/flowmeter").symlink_to(TOOLS / "flowmeter")
         for name, contents in files.items():
             self.close(name, contents)
 
@@ -45,15 +87,37 @@ class Site:
         (self.path / "open").write_bytes(contents)
         (self.path / "open").rename(self.path / "closed" / name)
 
-    def start(self):
-        return subprocess.Popen(["sh", JOB], cwd=self.path, stderr=subprocess.PIPE, text=True)
+    def start(self, pause_at=None):
+        # With nothing else on its PATH, the job can run no command that has no moments.
+        pausing = {"PAUSE_AT": f"{pause_at}", "PATH": f"{TOOLS}", "REAL_PATH": os.environ["PATH"]}
+        return subprocess.Popen(
+            ["/bin/sh", JOB],
+            cwd=self.path,
+            env=os.environ | ({} if pause_at is None else pausing),
+            stderr=subprocess.PIPE,
+            text=True,
+            start_new_session=True,
+        )
 
     def run(self, code):
-        """Runs the job, checks its exit code and returns its standard error."""
-        job = self.start()
-        err = job.communicate(timeout=60)[1]
-        assert job.returncode == code, (job.returncode, code, err)
-        return err
+        return expect_exit(self.start(), code)
+
+    def moments(self, code):
+        """Runs the job, and lists the moments at which it could have been paused."""
+        expect_exit(self.start(pause_at=0), code)
+        return (self.path / "moments").read_text().splitlines()
+
+    @contextlib.contextmanager
+    def paused(self, index):
+        """Starts a job, and holds it at the moment with this index until the block ends."""
+        job = self.start(pause_at=index + 1)
+        while not (self.path / "paused").exists():
+            assert job.poll() is None, job.stderr.read()
+            time.sleep(0.005)
+        try:
+            yield job
+        finally:
+            (self.path / "paused").unlink()
 
     def files(self, folder):
         return {path.name: path.read_bytes() for path in sorted((self.path / folder).glob("*"))}
@@ -147,6 +211,25 @@ def test_the_exit_code_is_that_of_one_run_on_the_same_files():
         for path in paths[len(readable) :]:
             (site.path / path).rename(site.path / f"{path}.aside")
         assert site.finish() == one_run(readable)
+
+
+THREE_FILES = {f"000{host}.bin": packet(host, host * 60) for host in range(3)}
+
+
+def just_before_the_second_file_is_moved():
+    moments = Site(THREE_FILES).moments(0)
+    return next(at for at, moment in enumerate(moments) if moment.startswith("before mv closed/0001.bin"))
+
+
+def test_two_jobs_at_once():
+    site = Site(THREE_FILES)
+    with site.paused(just_before_the_second_file_is_moved()) as first:
+        second = site.start()
+        let_run(second)
+    expect_exit(second, 0)
+    assert site.files("metered") == THREE_FILES
+    expect_exit(first, 0)
+    assert site.finish() == one_run(THREE_FILES.values())
 
 
 for name, test in list(globals().items()):
