@@ -1,5 +1,6 @@
 #!/usr/bin/env python3
 """Tests the job for rotated files, as it stands in README.md, with the built program, $PROGRAM."""
+import concurrent.futures
 import contextlib
 import itertools
 import os
@@ -230,6 +231,38 @@ def test_two_jobs_at_once():
     assert site.files("metered") == THREE_FILES
     expect_exit(first, 0)
     assert site.finish() == one_run(THREE_FILES.values())
+
+
+def for_each(cases, check):
+    def labeled(case):
+        try:
+            check(*case)
+        except Exception as failure:
+            raise AssertionError(f"failed at {case}") from failure
+
+    with concurrent.futures.ThreadPoolExecutor(8) as pool:
+        list(pool.map(labeled, cases))
+
+
+# Each file ends a flow of the one before it, and goes on with another.
+LINKED_FILES = {f"000{at}.bin": packet(at, at * 10 - 6) + packet(9, at * 10) for at in range(3)}
+TWO_FILES = dict(list(LINKED_FILES.items())[:2])
+
+
+def test_other_jobs_may_begin_at_any_moment():
+    def check(index, _):
+        site = Site(TWO_FILES)
+        with site.paused(index) as first:
+            site.close("0002.bin", LINKED_FILES["0002.bin"])
+            others = [site.start(), site.start()]
+            let_run(others[0])
+        for job in *others, first:
+            expect_exit(job, 0)
+            assert site.files("metered") == LINKED_FILES
+        assert site.files("closed") == {} and site.finish() == expected
+
+    expected = one_run(LINKED_FILES.values())
+    for_each(enumerate(Site(TWO_FILES).moments(0)), check)
 
 
 for name, test in list(globals().items()):
