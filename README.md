@@ -62,6 +62,10 @@ say() { printf 'job: %s\n' "$1" >&2; }
 fail() { say "$1"; exit 2; }
 has() { [ -e "$1" ] || [ -L "$1" ]; }
 
+# Jobs take turns. The commands that one runs hold its lock too, in case they outlive it.
+exec 9>> job.lock
+flock 9
+
 mkdir -p records metered
 for file in closed/*.bin; do
   has "$file" || break
@@ -87,6 +91,8 @@ done
 trap - EXIT
 exit "$worst"
 ```
+
+**Jobs may overlap.** One that finds another running waits for it, and then meters all that's in closed/.
 
 The job exits as the command does: with 2 for a failure or a refusal, or else 3 if a file was stopped, 1 if a header was rejected, and otherwise 0. It names a stopped file on standard error, and goes on with the later ones.
 

@@ -42,7 +42,7 @@ moment after "${0##*/}" "$@"
 exit "$code"
 """)
 (TOOLS / "flowmeter").chmod(0o755)
-for tool in "mkdir", "mv", "rm":
+for tool in "flock", "mkdir", "mv", "rm":
     (TOOLS / tool).symlink_to("flowmeter")
 
 
