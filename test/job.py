@@ -7,6 +7,7 @@ import os
 import pathlib
 import random
 import re
+import signal
 import struct
 import subprocess
 import tempfile
@@ -230,6 +231,15 @@ def test_two_jobs_at_once():
     expect_exit(second, 0)
     assert site.files("metered") == THREE_FILES
     expect_exit(first, 0)
+    assert site.finish() == one_run(THREE_FILES.values())
+
+
+def test_an_interrupted_job():
+    site = Site(THREE_FILES)
+    with site.paused(just_before_the_second_file_is_moved()) as job:
+        os.killpg(job.pid, signal.SIGTERM)
+        expect_exit(job, -signal.SIGTERM)
+    site.run(0)
     assert site.finish() == one_run(THREE_FILES.values())
 
 
