@@ -20,7 +20,8 @@ JOB.write_text(re.search(r"```sh\n(#!/bin/sh\n.*?)```", README, re.DOTALL)[1])
 REJECTED = bytes(50)
 
 # The job runs every command through this. There is a moment before each and one after it, which are
-# listed in the file `moments`. At the one numbered $PAUSE_AT, it waits until `paused` is removed.
+# listed in the file `moments`. At the one numbered $PAUSE_AT, it waits until `paused` is removed,
+# and then fails if the file `failing` is there.
 TOOLS = pathlib.Path("tools").resolve()
 TOOLS.mkdir()
 (TOOLS / "flowmeter").write_text("""#!/bin/sh
@@ -35,6 +36,8 @@ moment() {
   [ "$count" = "$PAUSE_AT" ] || return 0
   : > paused
   for _ in $(seq 6000); do [ -e paused ] || break; sleep 0.01; done
+  [ -e failing ] || return 0
+  [ "$tool" = "$PROGRAM" ] && exit 101 || exit 1
 }
 moment before "${0##*/}" "$@"
 "$tool" "$@"
@@ -59,6 +62,12 @@ def one_run(files):
     for path, contents in zip(paths, files):
         path.write_bytes(contents)
     return subprocess.run([PROGRAM, os.devnull, *paths], capture_output=True).stdout.splitlines()[1:]
+
+
+def kill(job):
+    """Kills a job and its commands, and returns its standard error."""
+    os.killpg(job.pid, signal.SIGKILL)
+    return expect_exit(job, -signal.SIGKILL)
 
 
 def expect_exit(job, code):
@@ -112,6 +121,7 @@ class Site:
     @contextlib.contextmanager
     def paused(self, index):
         """Starts a job, and holds it at the moment with this index until the block ends."""
+        (self.path / "moments").unlink(missing_ok=True)
         job = self.start(pause_at=index + 1)
         while not (self.path / "paused").exists():
             assert job.poll() is None, job.stderr.read()
@@ -120,6 +130,12 @@ class Site:
             yield job
         finally:
             (self.path / "paused").unlink()
+
+    def expect_done(self, files, records):
+        """Checks that these files are metered, with nothing left over, and finishes the flows."""
+        assert self.files("closed") == {} and self.files("metered") == files
+        assert list(self.files("records")) == [name.replace(".bin", ".csv") for name in files]
+        assert self.finish() == records
 
     def files(self, folder):
         return {path.name: path.read_bytes() for path in sorted((self.path / folder).glob("*"))}
@@ -269,10 +285,113 @@ def test_other_jobs_may_begin_at_any_moment():
         for job in *others, first:
             expect_exit(job, 0)
             assert site.files("metered") == LINKED_FILES
-        assert site.files("closed") == {} and site.finish() == expected
+        site.expect_done(LINKED_FILES, expected)
 
     expected = one_run(LINKED_FILES.values())
     for_each(enumerate(Site(TWO_FILES).moments(0)), check)
+
+
+def test_a_job_may_be_ended_at_any_moment():
+    def check(ending, index, moment):
+        site = Site(TWO_FILES)
+        with site.paused(index) as job:
+            if ending == "killed":
+                kill(job)
+            elif ending == "failed":
+                (site.path / "failing").touch()
+            else:
+                job.kill()  # Its command is left to go on, as the next job begins.
+                following = site.start()
+                let_run(following)
+        if ending == "failed":
+            expect_exit(job, 2)
+        elif ending == "orphaned":
+            expect_exit(job, -signal.SIGKILL)
+            expect_exit(following, 0)
+
+        site.close("0002.bin", LINKED_FILES["0002.bin"])
+        site.run(0)
+        site.expect_done(LINKED_FILES, expected)
+
+    expected, moments = one_run(LINKED_FILES.values()), list(enumerate(Site(TWO_FILES).moments(0)))
+    for_each(((ending, *moment) for ending in ("killed", "failed", "orphaned") for moment in moments), check)
+
+
+def test_a_move_to_another_disk_may_be_cut_short():
+    def check(size):
+        site = Site(THREE_FILES)
+        with site.paused(index) as job:
+            kill(job)
+        target = site.path / (site.path / "moments").read_text().split()[-1]
+        (target / "0001.bin" if target.is_dir() else target).write_bytes(THREE_FILES["0001.bin"][:size])
+        site.run(0)
+        site.expect_done(THREE_FILES, one_run(THREE_FILES.values()))
+
+    index = just_before_the_second_file_is_moved()
+    for_each([(0,), (20,), (50,)], check)
+
+
+def test_a_name_may_come_round_again_after_a_job_was_ended():
+    def check(index, _):
+        site = Site({"0900.bin": first_day})
+        with site.paused(index) as job:
+            kill(job)
+
+        # If the first file is still in closed/, the probe replaces it.
+        metered = site.files("metered")
+        site.close("0900.bin", next_day)
+        following = site.start()
+        err = following.communicate(timeout=60)[1]
+        if site.files("closed"):
+            assert following.returncode == 2 and "refused closed/0900.bin" in err, err
+            assert site.files("closed") == {"0900.bin": next_day}
+            assert site.files("metered") == metered or site.files("metered") == {"0900.bin": first_day}
+            (site.path / "closed/0900.bin").unlink()
+            assert site.finish() == one_run([first_day])
+        else:
+            assert following.returncode == 0 and metered == {}, err
+            site.expect_done({"0900.bin": next_day}, one_run([next_day]))
+
+    first_day, next_day = packet(1, 0) + packet(2, 60), packet(3, 86_400)
+    for_each(enumerate(Site({"0900.bin": first_day}).moments(0)), check)
+
+
+def test_a_stop_is_reported_even_if_its_job_is_ended():
+    def check(index, _):
+        site = Site(files)
+        with site.paused(index) as job:
+            first_err = kill(job)
+        following = site.start()
+        err = following.communicate(timeout=60)[1]
+        assert report in first_err + err and following.returncode == (3 if report in err else 0), err
+        site.expect_done(files, one_run(files.values()))
+
+    files, report = {"0000.bin": packet(1, 0) + 2 * REJECTED}, "closed/0000.bin was stopped"
+    for_each(enumerate(Site(files).moments(3)), check)
+
+
+def test_job_after_job_may_be_killed_at_random():
+    def check(seed):
+        rng, site, kept = random.Random(seed), Site(files), {}
+        for _ in range(15):
+            jobs = [site.start() for _ in range(rng.randrange(1, 3))]
+            for job in jobs:
+                time.sleep(rng.random() * 0.1)
+                rng.choice([os.kill, os.killpg])(job.pid, rng.choice([signal.SIGTERM, signal.SIGKILL]))
+            for job in jobs:
+                err = job.communicate(timeout=60)[1]
+                assert job.returncode in (0, -signal.SIGTERM, -signal.SIGKILL), err
+
+            # Whatever has once had a name there keeps it, and is the same file.
+            now = site.everything()
+            assert kept.items() <= now.items()
+            kept = {path: now[path] for path in now if re.search(r"/(records|metered)/\d+\.\w+$", f"{path}")}
+        site.run(0)
+        site.expect_done(files, expected)
+
+    files = {f"{at:04}.bin": b"".join(packet(at * 500 + host, at * 10) for host in range(1000)) for at in range(12)}
+    expected = one_run(files.values())
+    for_each(((seed,) for seed in range(8)), check)
 
 
 for name, test in list(globals().items()):
