@@ -22,6 +22,7 @@ None.
 14. A run without `--state` writes no file. One with it changes only STATE and its lock. The new STATE is written under a hidden name beside it and then renamed, since rule 11 needs that.
 15. A retune changes only the values that it's given.
 16. README.md's job never replaces or removes a metered file or its records.
+17. However jobs overlap or are ended, once a last one has run through and the flows are finished, the records and their order are those of one run on all the files.
 
 ## Other rules
 

@@ -56,17 +56,70 @@ A run that exits with 0, 1 or 3 has saved STATE. One that exits with 2 or 141 ha
 #!/bin/sh
 set -eu
 trap 'exit 2' EXIT  # Whatever fails, that's the exit code.
+state=$(realpath meter.state)
+work=$state.job
 worst=0
 
 say() { printf 'job: %s\n' "$1" >&2; }
 fail() { say "$1"; exit 2; }
 has() { [ -e "$1" ] || [ -L "$1" ]; }
 
-# Jobs take turns. The commands that one runs hold its lock too, in case they outlive it.
-exec 9>> job.lock
+# meter NAME CHECKSUM ARGUMENT... runs the command on a copy of STATE. The run counts from the
+# moment that the copy takes STATE's place, so it counts if $work has its note and not the copy.
+meter() {
+  name=$1 checksum=$2 code=0
+  shift 2
+  mkdir "$work"
+  if has "$state"; then cp -p "$state" "$work/copy"; fi
+  out/flowmeter --state "$work/copy" "$@" > records/.part || code=$?
+  case $code in 0 | 1 | 3) ;; *) settle; fail "the run with $* failed" ;; esac
+  printf '%s\n' "$code" "$checksum" "$name.csv" > "$work/note"
+  sync records/.part records "$work/note" "$work" "$work/.."
+  mv "$work/copy" "$state"
+  settle
+}
+
+# Completes the last run if it counts, or else discards it. This is safe to cut short and repeat.
+settle() {
+  if has "$work/note"; then
+    if ! has "$work/copy"; then complete_run; fi
+    rm "$work/note"
+    sync "$work"
+  fi
+  rm -rf "$work"
+  rm -f records/.part
+}
+
+complete_run() {
+  sync "$work/.."
+  { read -r code; read -r checksum; name=$(cat); } < "$work/note"
+  name=${name%.csv}
+  publish records "$name.csv"
+  if has "closed/$name.bin" && ! has "metered/$name.bin"; then
+    now=$(cksum < "closed/$name.bin")  # A new file may have taken its name since.
+    if [ "$now" = "$checksum" ]; then mv "closed/$name.bin" metered/.part; fi
+  fi
+  publish metered "$name.bin"
+  sync closed records metered
+  if [ "$code" = 3 ]; then say "closed/$name.bin was stopped, so only its start is metered"; fi
+  if [ "$code" -gt "$worst" ]; then worst=$code; fi
+}
+
+# publish FOLDER NAME gives the folder's .part its name, in one step even on another disk.
+publish() {
+  has "$1/.part" || return 0
+  if has "$1/$2"; then fail "$1/$2 is in the way of $1/.part"; fi
+  mv "$1/.part" "$1/$2"
+}
+
+# Jobs take turns, by STATE's own lock. A job's commands hold it too, in case they outlive it.
+has "$state.lock" || (umask 077; : >> "$state.lock")
+[ -f "$state.lock" ] || fail "$state.lock isn't a file"
+exec 9>> "$state.lock"
 flock 9
 
-mkdir -p records metered
+mkdir -p closed records metered
+settle
 for file in closed/*.bin; do
   has "$file" || break
   name=${file#closed/}
@@ -74,25 +127,17 @@ for file in closed/*.bin; do
   if has "records/$name.csv" || has "metered/$name.bin"; then
     fail "refused $file, since records/ or metered/ already has that name"
   fi
-  part=records/part.$$
-  code=0
-  out/flowmeter --state meter.state "$file" > "$part" || code=$?
-  case $code in
-    0 | 1 | 3) ;;
-    2 | 141) rm "$part"; fail "couldn't meter $file" ;;  # The next job starts with this file.
-    *) fail "killed while metering $file, which may have been counted" ;;
-  esac
-  mv "$part" "records/$name.csv"
-  mv "$file" metered/
-  if [ "$code" = 3 ]; then say "$file was stopped, so only its start is metered"; fi
-  if [ "$code" -gt "$worst" ]; then worst=$code; fi
+  checksum=$(cksum < "$file") || fail "can't read $file"
+  meter "$name" "$checksum" "$file"
 done
 
 trap - EXIT
 exit "$worst"
 ```
 
-**Jobs may overlap.** One that finds another running waits for it, and then meters all that's in closed/.
+**Jobs may overlap.** One that finds another running, or a run of the command on meter.state, waits for it and then meters all that's in closed/.
+
+**A job may be ended at any moment,** even by SIGKILL or a move that fails. The next one puts things right and goes on. It needs what was left in meter.state.job/, records/.part and metered/.part for that, so leave those alone.
 
 The job exits as the command does: with 2 for a failure or a refusal, or else 3 if a file was stopped, 1 if a header was rejected, and otherwise 0. It names a stopped file on standard error, and goes on with the later ones.
 

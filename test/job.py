@@ -46,7 +46,7 @@ moment after "${0##*/}" "$@"
 exit "$code"
 """)
 (TOOLS / "flowmeter").chmod(0o755)
-for tool in "flock", "mkdir", "mv", "rm":
+for tool in "cat", "cksum", "cp", "flock", "mkdir", "mv", "realpath", "rm", "sync":
     (TOOLS / tool).symlink_to("flowmeter")
 
 
