@@ -55,13 +55,13 @@ def packet(host, second):
     return struct.pack(">Q12xI20xBBI", (1_700_000_000 + second) * 1_000_000 + 32, host, 4, 17, 60)
 
 
-def one_run(files):
+def one_run(files, *options):
     """The records of one run of the command on files with these contents."""
     folder = pathlib.Path(tempfile.mkdtemp(dir="."))
     paths = [folder / f"{index}" for index in range(len(files))]
     for path, contents in zip(paths, files):
         path.write_bytes(contents)
-    return subprocess.run([PROGRAM, os.devnull, *paths], capture_output=True).stdout.splitlines()[1:]
+    return subprocess.run([PROGRAM, os.devnull, *paths, *options], capture_output=True).stdout.splitlines()[1:]
 
 
 def kill(job):
@@ -98,11 +98,11 @@ class Site:
         (self.path / "open").write_bytes(contents)
         (self.path / "open").rename(self.path / "closed" / name)
 
-    def start(self, pause_at=None):
+    def start(self, *arguments, pause_at=None):
         # With nothing else on its PATH, the job can run no command that has no moments.
         pausing = {"PAUSE_AT": f"{pause_at}", "PATH": f"{TOOLS}", "REAL_PATH": os.environ["PATH"]}
         return subprocess.Popen(
-            ["/bin/sh", JOB],
+            ["/bin/sh", JOB, *arguments],
             cwd=self.path,
             env=os.environ | ({} if pause_at is None else pausing),
             stderr=subprocess.PIPE,
@@ -110,19 +110,19 @@ class Site:
             start_new_session=True,
         )
 
-    def run(self, code):
-        return expect_exit(self.start(), code)
+    def run(self, code, *arguments):
+        return expect_exit(self.start(*arguments), code)
 
-    def moments(self, code):
+    def moments(self, code, *arguments):
         """Runs the job, and lists the moments at which it could have been paused."""
-        expect_exit(self.start(pause_at=0), code)
+        expect_exit(self.start(*arguments, pause_at=0), code)
         return (self.path / "moments").read_text().splitlines()
 
     @contextlib.contextmanager
-    def paused(self, index):
+    def paused(self, index, *arguments):
         """Starts a job, and holds it at the moment with this index until the block ends."""
         (self.path / "moments").unlink(missing_ok=True)
-        job = self.start(pause_at=index + 1)
+        job = self.start(*arguments, pause_at=index + 1)
         while not (self.path / "paused").exists():
             assert job.poll() is None, job.stderr.read()
             time.sleep(0.005)
@@ -149,9 +149,8 @@ class Site:
 
     def finish(self):
         """Finishes the flows, and returns all the records."""
-        command = [PROGRAM, "--state", "meter.state", "--finish"]
-        last = subprocess.run(command, cwd=self.path, capture_output=True, check=True)
-        return self.records() + last.stdout.splitlines()[1:]
+        self.run(0, "--finish")
+        return self.records()
 
 
 def test_a_name_that_comes_round_again():
@@ -392,6 +391,49 @@ def test_job_after_job_may_be_killed_at_random():
     files = {f"{at:04}.bin": b"".join(packet(at * 500 + host, at * 10) for host in range(1000)) for at in range(12)}
     expected = one_run(files.values())
     for_each(((seed,) for seed in range(8)), check)
+
+
+def by_hand(files, *runs):
+    """The records of these runs of the command on one STATE, with the files in closed/."""
+    site, records = Site(files), []
+    for arguments in runs:
+        command = [PROGRAM, "--state", "s", "--retune", *arguments.split()]
+        records += subprocess.run(command, cwd=site.path, capture_output=True, check=True).stdout.splitlines()[1:]
+    return records
+
+
+def test_finishing_and_retuning_after_a_job_was_ended():
+    def check(arguments, index, _):
+        site = Site(TWO_FILES)
+        with site.paused(index) as job:
+            kill(job)
+        site.run(0, *arguments.split())
+        site.close("0002.bin", LINKED_FILES["0002.bin"])
+        assert site.finish() == expected[arguments] and site.files("metered") == LINKED_FILES
+
+    expected = {
+        arguments: by_hand(LINKED_FILES, "closed/0000.bin closed/0001.bin", arguments, "--finish closed/0002.bin")
+        for arguments in ("--finish", "--retune --table-size 1")
+    }
+    moments = list(enumerate(Site(TWO_FILES).moments(0)))
+    for_each(((arguments, *moment) for arguments in expected for moment in moments), check)
+
+
+def test_finishing_and_retuning_may_be_ended_and_repeated():
+    def ready():
+        site = Site(TWO_FILES)
+        site.run(0)
+        return site
+
+    def check(arguments, index, _):
+        site = ready()
+        with site.paused(index, *arguments.split()) as job:
+            kill(job)
+        site.run(0, *arguments.split())
+        assert site.finish() == by_hand(TWO_FILES, "closed/0000.bin closed/0001.bin", arguments, "--finish")
+
+    for arguments in "--finish", "--retune --table-size 1":
+        for_each(((arguments, *moment) for moment in enumerate(ready().moments(0, *arguments.split()))), check)
 
 
 for name, test in list(globals().items()):
