@@ -44,4 +44,6 @@ None.
 - A new idle or active timeout ends no flow until a packet comes. A carried flow isn't split at gaps that it already has.
 - `--retune` doesn't excuse a STATE whose flows don't fit the values that it remembers, which is refused as damaged.
 - A STATE.lock that is a link to a missing file is refused, since taking the lock would create that file.
+- The job's own exit code covers the files that it meters, and one that an ended job had metered but not put away. A stopped file may so be named twice.
+- The job runs the command on meter.state.job/copy, so that's the name in a message about STATE. If meter.state is a link, that folder is beside the file that it leads to.
 - `--finish` leaves a STATE with no flows, and doesn't remove it. STATE doesn't remember `--keep-going` or `--retune`.

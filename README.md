@@ -50,7 +50,20 @@ Two more lines of totals count the flows that the run started with, and those th
     carried: packets=3 bytes=1520 flows=2
     kept:    packets=1 bytes=40 flows=1
 
-A run that exits with 0, 1 or 3 has saved STATE. One that exits with 2 or 141 has left it as it was, so discard its output, even if that includes totals, and repeat it. This job meters each file as it's closed. Have the probe move the file into closed/, under a name that sorts by time and never repeats, such as 20270107T090000Z.bin with the date and time in UTC, and then run the job:
+A run that exits with 0, 1 or 3 has saved STATE. One that exits with 2 or 141 has left it as it was, so discard its output, even if that includes totals, and repeat it.
+
+A STATE is refused, with exit code 2 and nothing on standard output, if:
+
+- it holds flows that were kept with another table size or timeout, and the run has no `--retune`. The message gives the options to use. A STATE with no flows takes any.
+- with `--retune`, one of its flows already spans longer than the new active timeout (see below).
+- it's cut short or damaged, or isn't a state at all, such as an empty file.
+- it's also one of the FILEs.
+- STATE.lock is a link to a missing file.
+- another run is using it. The lock is on an empty file, STATE.lock, which stays afterward and belongs to the user who first ran the command. A killed run doesn't keep the lock, so there's no need to remove that file, and removing it during a run would let another in.
+
+## The job for rotated files
+
+This job meters each file as it's closed. It writes the records of closed/NAME.bin to records/NAME.csv, and moves the file to metered/. It needs `flock` and GNU coreutils. Save it as job.sh. Have the probe move the file into closed/, under a name that sorts by time and never repeats, such as 20270107T090000Z.bin with the date and time in UTC, and then run `sh job.sh`:
 
 ```sh
 #!/bin/sh
@@ -58,20 +71,21 @@ set -eu
 trap 'exit 2' EXIT  # Whatever fails, that's the exit code.
 state=$(realpath meter.state)
 work=$state.job
+usage='usage: job.sh [--retune OPTION...] [--finish]'
 worst=0
 
 say() { printf 'job: %s\n' "$1" >&2; }
 fail() { say "$1"; exit 2; }
 has() { [ -e "$1" ] || [ -L "$1" ]; }
 
-# meter NAME CHECKSUM ARGUMENT... runs the command on a copy of STATE. The run counts from the
-# moment that the copy takes STATE's place, so it counts if $work has its note and not the copy.
+# meter NAME CHECKSUM ARGUMENT... runs the command on a copy of STATE, with STATE's own values. The
+# run counts once the copy has taken STATE's place, which is when $work has its note and no copy.
 meter() {
   name=$1 checksum=$2 code=0
   shift 2
   mkdir "$work"
   if has "$state"; then cp -p "$state" "$work/copy"; fi
-  out/flowmeter --state "$work/copy" "$@" > records/.part || code=$?
+  out/flowmeter --state "$work/copy" --retune "$@" > records/.part || code=$?
   case $code in 0 | 1 | 3) ;; *) settle; fail "the run with $* failed" ;; esac
   printf '%s\n' "$code" "$checksum" "$name.csv" > "$work/note"
   sync records/.part records "$work/note" "$work" "$work/.."
@@ -112,6 +126,9 @@ publish() {
   mv "$1/.part" "$1/$2"
 }
 
+case ${1-} in '' | --finish | --retune) ;; *) fail "$usage" ;; esac
+case " $* " in *' --help '* | *' -h '*) fail "$usage" ;; esac
+
 # Jobs take turns, by STATE's own lock. A job's commands hold it too, in case they outlive it.
 has "$state.lock" || (umask 077; : >> "$state.lock")
 [ -f "$state.lock" ] || fail "$state.lock isn't a file"
@@ -131,6 +148,16 @@ for file in closed/*.bin; do
   meter "$name" "$checksum" "$file"
 done
 
+# The records of --finish or --retune get a name of their own, which sorts after the last ones.
+if [ $# -gt 0 ]; then
+  for last in records/*.csv; do :; done
+  has "$last" || last=0
+  last=${last#records/}
+  last=${last%.csv}
+  time=$(date -u +%Y%m%dT%H%M%S.%NZ)
+  meter "${last%.then-*}.then-$time" '' "$@"
+fi
+
 trap - EXIT
 exit "$worst"
 ```
@@ -143,32 +170,23 @@ The job exits as the command does: with 2 for a failure or a refusal, or else 3 
 
 **The job refuses a file whose name it still has records or a metered file for,** since a name can't tell a new file from a copy. It names that file, and leaves it and the later ones in closed/. Remove the file if it's a copy, or else give it a new name that sorts in its turn.
 
-When the probe is shut down, `out/flowmeter --state meter.state --finish` writes the last flows.
-
-A STATE is refused, with exit code 2 and nothing on standard output, if:
-
-- it holds flows that were kept with another table size or timeout, and the run has no `--retune`. The message gives the options to use. A STATE with no flows takes any.
-- with `--retune`, one of its flows already spans longer than the new active timeout (see below).
-- it's cut short or damaged, or isn't a state at all, such as an empty file.
-- it's also one of the FILEs.
-- STATE.lock is a link to a missing file.
-- another run is using it. The lock is on an empty file, STATE.lock, which stays afterward and belongs to the user who first ran the command. A killed run doesn't keep the lock, so there's no need to remove that file, and removing it during a run would let another in.
+When the probe is shut down, `sh job.sh --finish` writes the last flows. It first does all that a plain job does, and stops there if that fails or a file is refused. Its records go in records/ too, under a name such as 20270107T090000Z.then-TIME.csv, which sorts after the last one there. So records/*.csv has all the records, in order. Running the command on meter.state by hand is no substitute: it knows nothing of the files in closed/, and would cut short the flows that go on in them.
 
 ## Changing the table size or the timeouts
 
-`--retune` lets the flows in STATE go on with other values. Give it once, with the next file or between two:
+`--retune` lets the flows in STATE go on with other values. Give it with the next file or between two. If you use the job, give it to that:
 
 ```sh
-out/flowmeter --state meter.state 20270107T090000Z.bin > 20270107T090000Z.csv
-out/flowmeter --state meter.state --retune --table-size 200000 --idle-timeout 5s > retune.csv
-out/flowmeter --state meter.state --table-size 200000 --idle-timeout 5s 20270107T090500Z.bin > 20270107T090500Z.csv
+sh job.sh --retune --table-size 200000 --idle-timeout 5s
 ```
 
-The run starts with the kept flows, in their order, and changes only the values that it's given. **One that you leave out stays as STATE remembers it,** even if STATE has no flows, and is the default only if STATE is missing. STATE then remembers all three. Later runs either give `--retune` and no values, or give each that isn't the default, since without `--retune` one that's left out is the default. A run that exits with 2 or 141 leaves the old ones. `--retune` needs `--state`, and may go with `--finish`.
+As with `--finish`, the job first meters the files that are waiting, with the old values, and puts the retune's records in records/. Later jobs go by the new values, with no options. To start with other values than the defaults, do this before the first file.
 
-- **A smaller table** may not hold all the kept flows. The least recently seen are then written at once as `evicted`, until the rest fit. So keep the output of a retune, even if it has no FILE.
+A run with `--retune` starts with the kept flows, in their order, and changes only the values that it's given. **One that you leave out stays as STATE remembers it,** even if STATE has no flows, and is the default only if STATE is missing. STATE then remembers all three. Later runs either give `--retune` and no values, as the job does, or give each that isn't the default, since without `--retune` one that's left out is the default. A run that exits with 2 or 141 leaves the old ones. `--retune` needs `--state`, and may go with `--finish`.
+
+- **A smaller table** may not hold all the kept flows. The least recently seen are then written at once as `evicted`, until the rest fit. So keep the output of a retune by hand, even if it has no FILE.
 - **A new timeout** ends no flow until a packet comes.
-- **A shorter active timeout is refused if a kept flow already spans longer,** since that flow can't be split and no record may be so long. The message gives the shortest timeout that would do. Use that, or else `--finish` first. A much shorter timeout takes `--finish`, since waiting doesn't help on a busy link, where some flow is always long.
+- **A shorter active timeout is refused if a kept flow already spans longer,** since that flow can't be split and no record may be so long. The message gives the shortest timeout that would do. A much shorter timeout takes `--finish` first, since waiting doesn't help on a busy link, where some flow is always long.
 
 ## The file
 
@@ -198,7 +216,7 @@ Nothing after them in that file is metered, reported or counted, and the run doe
 ## Limits
 
 - **A file that's given twice is counted twice,** in one run or in two. STATE doesn't remember which files it has seen. The job goes only by names, so it counts a copy again if that has a new name, or if both the first one's records and its metered file have been taken away.
-- **A killed run may or may not have saved STATE.** It leaves the old one or the new one, whole, and the new one only if all its records were written. To be able to repeat such a run, copy STATE first and put the copy back. It may also leave part of a new STATE in a hidden file beside it, which the next save removes. The records aren't synced to disk, so a power cut can lose some that STATE no longer has.
+- **A killed run may or may not have saved STATE.** It leaves the old one or the new one, whole, and the new one only if all its records were written. To be able to repeat such a run, work on a copy of STATE, as the job does. It may also leave part of a new STATE in a hidden file beside it, which the next save removes. The command doesn't sync its records to disk, so a power cut can lose some that STATE no longer has. The job does sync them.
 - **Some damage passes as valid.** A header has no checksum, so one that is half one packet and half another, or has a changed byte in its time, addresses or length, can be metered as a real packet. Its record may have false addresses or a huge byte count. That can happen to the header where bytes were lost, just before a stop, and to any misplaced header that passes before two in a row have been rejected. If the bytes that were lost are a multiple of 50, the later headers stay in place, so the file isn't stopped and may exit with 0. Nor is it stopped by a loss so near the end that only one header is rejected.
 - **Timestamps may go backward,** and no header is rejected for a jump in time. One from far in the future looks like a long silence, so it may end every open flow as `idle`.
 - **A file should come from one clock.** Merging probes whose clocks differ may split flows into more records, though each packet is still counted once.
@@ -265,6 +283,7 @@ Counters are checked for overflow, which would take 2^63 packets.
 - That runs on one STATE give the records of one run, in the same order, and of the joined files. This is tried on random files, with late packets and damage, and on the large one.
 - That retuned runs give the records of a simple model, in order, whichever values are left out, on random files and on the large one. Also that a STATE from before `--retune` still opens.
 - That a run that is refused, fails or is killed leaves STATE as it should, with a kill, a power cut or a disk error at each step of a save. Also that the lock keeps other runs out, and that a STATE is refused if it's cut short, isn't a state or is a FILE.
+- The job, as it's printed above: its records, its exit codes and its refusals, and that it replaces no records or metered file. Before and after each command that it runs, it's killed, the command fails or other jobs begin. It isn't tested with a power cut.
 - The options' names and defaults, opening FILE, and the exit code for a wrong command line.
 - The names of the columns.
 - The text on standard error, including the reports of rejected headers, stops and refusals, and the counts of rejected headers, records, reasons and flows.

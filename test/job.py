@@ -46,7 +46,7 @@ moment after "${0##*/}" "$@"
 exit "$code"
 """)
 (TOOLS / "flowmeter").chmod(0o755)
-for tool in "cat", "cksum", "cp", "flock", "mkdir", "mv", "realpath", "rm", "sync":
+for tool in "cat", "cksum", "cp", "date", "flock", "mkdir", "mv", "realpath", "rm", "sync":
     (TOOLS / tool).symlink_to("flowmeter")
 
 
@@ -81,6 +81,17 @@ def let_run(job):
     """Gives a job the time to end, unless it's waiting for another."""
     with contextlib.suppress(subprocess.TimeoutExpired):
         job.wait(timeout=0.3)
+
+
+def for_each(cases, check):
+    def labeled(case):
+        try:
+            check(*case)
+        except Exception as failure:
+            raise AssertionError(f"failed at {case}") from failure
+
+    with concurrent.futures.ThreadPoolExecutor(8) as pool:
+        list(pool.map(labeled, cases))
 
 
 class Site:
@@ -168,7 +179,7 @@ def test_a_name_that_comes_round_again():
 
 
 def test_no_history_of_names_costs_a_record_or_a_metered_file():
-    for seed in range(10):
+    def check(seed):
         rng, site = random.Random(seed), Site({})
         metered, records = [], []
         for day in range(8):
@@ -200,7 +211,9 @@ def test_no_history_of_names_costs_a_record_or_a_metered_file():
         for folder in "closed", "records":
             for name in site.files(folder):
                 (site.path / folder / name).unlink()
-        assert records + site.finish() == one_run(metered), seed
+        assert records + site.finish() == one_run(metered)
+
+    for_each(((seed,) for seed in range(10)), check)
 
 
 def test_a_stopped_file():
@@ -212,9 +225,7 @@ def test_a_stopped_file():
 
 
 def test_the_exit_code_is_that_of_one_run_on_the_same_files():
-    # None stands for a folder, which can't be read.
-    kinds = [packet(1, 0), packet(2, 0) + REJECTED, packet(3, 0) + 2 * REJECTED, None]
-    for files in itertools.product(kinds, repeat=3):
+    def check(*files):
         site, paths = Site({}), [f"closed/{index}.bin" for index in range(3)]
         for path, contents in zip(paths, files):
             (site.path / path).mkdir() if contents is None else (site.path / path).write_bytes(contents)
@@ -228,6 +239,10 @@ def test_the_exit_code_is_that_of_one_run_on_the_same_files():
         for path in paths[len(readable) :]:
             (site.path / path).rename(site.path / f"{path}.aside")
         assert site.finish() == one_run(readable)
+
+    # None stands for a folder, which can't be read.
+    kinds = [packet(1, 0), packet(2, 0) + REJECTED, packet(3, 0) + 2 * REJECTED, None]
+    for_each(itertools.product(kinds, repeat=3), check)
 
 
 THREE_FILES = {f"000{host}.bin": packet(host, host * 60) for host in range(3)}
@@ -256,17 +271,6 @@ def test_an_interrupted_job():
         expect_exit(job, -signal.SIGTERM)
     site.run(0)
     assert site.finish() == one_run(THREE_FILES.values())
-
-
-def for_each(cases, check):
-    def labeled(case):
-        try:
-            check(*case)
-        except Exception as failure:
-            raise AssertionError(f"failed at {case}") from failure
-
-    with concurrent.futures.ThreadPoolExecutor(8) as pool:
-        list(pool.map(labeled, cases))
 
 
 # Each file ends a flow of the one before it, and goes on with another.
@@ -430,10 +434,74 @@ def test_finishing_and_retuning_may_be_ended_and_repeated():
         with site.paused(index, *arguments.split()) as job:
             kill(job)
         site.run(0, *arguments.split())
-        assert site.finish() == by_hand(TWO_FILES, "closed/0000.bin closed/0001.bin", arguments, "--finish")
+        assert site.finish() == expected
 
     for arguments in "--finish", "--retune --table-size 1":
+        expected = by_hand(TWO_FILES, "closed/0000.bin closed/0001.bin", arguments, "--finish")
         for_each(((arguments, *moment) for moment in enumerate(ready().moments(0, *arguments.split()))), check)
+
+
+def test_the_job_goes_on_with_the_values_of_each_retune():
+    files = {f"000{at}.bin": b"".join(packet(host, at * 10) for host in range(12)) for at in range(3)}
+    site, runs = Site({}), []
+    for name, contents in files.items():
+        for arguments in "--retune --idle-timeout 11s", *(f"--retune --table-size {size}" for size in range(12, 1, -1)):
+            site.run(0, *arguments.split())
+            runs.append(arguments)
+        site.close(name, contents)
+        site.run(0, "--retune", "--table-size", "12")
+        runs += [f"closed/{name}", "--table-size 12"]
+    assert site.finish() == by_hand(files, *runs, "--finish")
+
+
+def test_a_refusal_changes_nothing():
+    site = Site(TWO_FILES)
+    site.run(0)
+    before = site.everything()
+    assert "at least --active-timeout 10s" in site.run(2, "--retune", "--active-timeout", "1s")
+    for arguments in "--retune --table-size 0", "--retune --help", "--finish -h", "--table-size 5", "0000.bin":
+        site.run(2, *arguments.split())
+    assert site.everything() == before
+
+    # The flows may go on in the file that's refused.
+    site.close("0001.bin", packet(9, 20))
+    before = site.everything()
+    assert "refused closed/0001.bin" in site.run(2, "--finish") and site.everything() == before
+
+    (site.path / "closed/0001.bin").rename(site.path / "closed/0002.bin")
+    (site.path / "meter.state").write_bytes(b"")
+    before = site.everything()
+    assert "it isn't a state" in site.run(2) and site.everything() == before
+
+    (site.path / "meter.state.lock").unlink()
+    (site.path / "meter.state.lock").symlink_to("elsewhere")
+    assert "meter.state.lock" in site.run(2) and not (site.path / "elsewhere").exists()
+
+
+def test_a_run_by_hand_is_kept_out_of_a_job_and_loses_nothing_after_one():
+    def check(index, _):
+        site = linked_site()
+        command = [PROGRAM, "--state", "meter.state", "--finish"]
+        with site.paused(index) as job:
+            if index >= locked:
+                assert b"another run is using it" in subprocess.run(command, cwd=site.path, capture_output=True).stderr
+            kill(job)
+        # The killed job's lock may outlast its standard error by a moment.
+        subprocess.run(["flock", "out/real.state.lock", "true"], cwd=site.path, check=True)
+        finished = subprocess.run(command, cwd=site.path, capture_output=True, check=True)
+        records = finished.stdout.splitlines()[1:] + site.finish()
+        hosts = [record.split(b",")[2] for record in records for _ in range(int(record.split(b",")[7]))]
+        assert sorted(hosts) == [b"0.0.0.0", b"0.0.0.1", b"0.0.0.9", b"0.0.0.9"]
+        assert (site.path / "meter.state").is_symlink()
+
+    def linked_site():
+        site = Site(TWO_FILES)
+        (site.path / "meter.state").symlink_to("out/real.state")
+        return site
+
+    moments = linked_site().moments(0)
+    locked = moments.index("after flock 9")
+    for_each(enumerate(moments), check)
 
 
 for name, test in list(globals().items()):
