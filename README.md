@@ -136,6 +136,7 @@ exec 9>> "$state.lock"
 flock 9
 
 mkdir -p closed records metered
+ls closed records > /dev/null  # A * would take a folder that can't be read for an empty one.
 settle
 for file in closed/*.bin; do
   has "$file" || break

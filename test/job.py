@@ -46,7 +46,7 @@ moment after "${0##*/}" "$@"
 exit "$code"
 """)
 (TOOLS / "flowmeter").chmod(0o755)
-for tool in "cat", "cksum", "cp", "date", "flock", "mkdir", "mv", "realpath", "rm", "sync":
+for tool in "cat", "cksum", "cp", "date", "flock", "ls", "mkdir", "mv", "realpath", "rm", "sync":
     (TOOLS / tool).symlink_to("flowmeter")
 
 
