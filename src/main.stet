@@ -531,9 +531,12 @@ fn run_with_state(options: Options, name: cli.File) -> Totals {
     shown.balances(shown_as_carried)
   }
 
-  // A state is judged by the values that the run would meter by.
-  claim before state_file.check_usable(_, settings, retune) {
-    is_asked_for(settings, options) and retune == options.retune
+  // It's the loaded state that is judged, by the values that the run would meter by.
+  claim before state_file.check_usable(judged, settings, retune) {
+    last StateFile.load returned loaded
+      and (if loaded is some(saved) { judged == saved } else { judged.flows == [] })
+      and is_asked_for(settings, options)
+      and retune == options.retune
   }
 
   file = StateFile.open(name, options.files)
