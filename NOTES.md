@@ -45,5 +45,6 @@ None.
 - `--retune` doesn't excuse a STATE whose flows don't fit the values that it remembers, which is refused as damaged.
 - A STATE.lock that is a link to a missing file is refused, since taking the lock would create that file.
 - The job's own exit code covers the files that it meters, and one that an ended job had metered but not put away. A stopped file may so be named twice.
+- If a file in closed/ is changed or replaced after the job has metered it and before it's moved, its records are kept. What's now there isn't moved, and the next job refuses it for its name.
 - The job runs the command on meter.state.job/copy, so that's the name in a message about STATE. If meter.state is a link, that folder is beside the file that it leads to.
 - `--finish` leaves a STATE with no flows, and doesn't remove it. STATE doesn't remember `--keep-going` or `--retune`.
