@@ -1,15 +1,15 @@
-import ./samples { sample_packet }
+import ./samples { host, sample_packet }
 
-type FewPorts = u16 where it < 6
+type FewHosts = u8 where it < 6
 type SmallCapacity = Int where 1 <= it <= 5
-type Step = see(FewPorts, u32) | remove_oldest
+type Step = see(FewHosts, u32) | remove_oldest
 
 test "the table acts like a list in order of age" (capacity: SmallCapacity, steps: List<Step>) {
   var flows = FlowTable.new(capacity, idle_timeout: 15s), list = List<Flow>()
   for seen, step in steps {
     match step {
-      :see(source_port, length) => {
-        flow = Flow.of(sample_packet(source_port, 0s, length), seen)
+      :see(sender, length) => {
+        flow = Flow.of(sample_packet(host(sender), 0s, length), seen)
         current = flows.get(flow.key)
         expect current == list.filter(other => other.key == flow.key).first()
         list.retain(other => other.key != flow.key)

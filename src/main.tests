@@ -9,12 +9,14 @@ import server/scenarios {
 }
 import ./flow { Flow }
 import ./header { FlowKey, Header }
-import ./samples { sample_key, sample_packet }
+import ./samples { host, sample_flow, sample_packet }
 
 fn sample_file() -> List<u8> {
-  [sample_packet(1, 0s, 10), sample_packet(2, 1s, 20), sample_packet(1, 2s, 40)].flat_map(
-    packet => packet.encode()
-  )
+  [
+    sample_packet(host(1), 0s, 10),
+    sample_packet(host(2), 1s, 20),
+    sample_packet(host(1), 2s, 40),
+  ].flat_map(packet => packet.encode())
 }
 
 fn with_file(contents: [u8], scene: fn()) {
@@ -25,8 +27,8 @@ test "the flows that are left are flushed, and then the totals are printed" with
   expected = CommandResult {
     stdout: """
       first,last,source,source_port,destination,destination_port,protocol,packets,bytes,reason
-      1970-01-01T00:00:01.000000Z,1970-01-01T00:00:01.000000Z,10.0.0.1,2,10.0.0.2,53,17,1,20,end
-      1970-01-01T00:00:00.000000Z,1970-01-01T00:00:02.000000Z,10.0.0.1,1,10.0.0.2,53,17,2,50,end
+      1970-01-01T00:00:01.000000Z,1970-01-01T00:00:01.000000Z,10.0.0.2,30000,10.0.0.9,80,6,1,20,end
+      1970-01-01T00:00:00.000000Z,1970-01-01T00:00:02.000000Z,10.0.0.1,30000,10.0.0.9,80,6,2,50,end
 
       """,
     stderr: """
@@ -59,8 +61,8 @@ test "each timeout has its own option" with scenarios {
 }
 
 test "the timeouts are 15 seconds and 30 minutes by default" with scenarios {
-  steady = List.filled_by(121, step => sample_packet(1, step * 15s))
-  packets = steady + [sample_packet(1, 30m + 1us), sample_packet(1, 30m + 15s + 2us)]
+  steady = List.filled_by(121, step => sample_packet(host(1), step * 15s))
+  packets = steady + [sample_packet(host(1), 30m + 1us), sample_packet(host(1), 30m + 15s + 2us)]
   with_file(packets.flat_map(packet => packet.encode()), () => {
     endings =
       run_command("in").stdout.lines()[1..].map(line => line.split(',').list()[7..].join(","))
@@ -134,12 +136,12 @@ test "a reader that goes away ends the tool with 141" with scenarios {
   })
 }
 
-type FewPorts = u16 where it < 4
+type FewHosts = u8 where it < 4
 type FewSeconds = Int where 0 <= it <= 6
 type FewSlots = Int where 1 <= it <= 4
 type ShortGap = Int where 0 <= it <= 3
-data Arrival { gap: ShortGap, source_port: FewPorts, length: u32 }
-data Sent { second: Int, source_port: u16, length: u32 }
+data Arrival { gap: ShortGap, sender: FewHosts, length: u32 }
+data Sent { second: Int, sender: u8, length: u32 }
 
 // A slow meter that follows the spec's words, for packets in order of time. A flow is the list of
 // its packets, and the table is a list with the least recently seen flow first.
@@ -152,7 +154,7 @@ fn model_lines(packets: [Sent], slots: Int, idle: Int, active: Int) -> List<Text
     }
 
     var own = List<Sent>()
-    if open.find_where(flow => flow[0].source_port == packet.source_port) is some(at) {
+    if open.find_where(flow => flow[0].sender == packet.sender) is some(at) {
       own = open.remove(at)
       if packet.second - own[0].second > active {
         lines.push(model_line(own, "active"))
@@ -193,7 +195,7 @@ fn model_run(
     }
 
     var own = List<Sent>()
-    if open.find_where(flow => flow[0].source_port == packet.source_port) is some(at) {
+    if open.find_where(flow => flow[0].sender == packet.sender) is some(at) {
       own = open.remove(at)
       joined = own + [packet]
       if not (earliest(own) - idle <= packet.second <= latest(own) + idle) {
@@ -223,7 +225,7 @@ fn latest(flow: [Sent]) -> Int {
 fn model_line(flow: [Sent], reason: Str) -> Text {
   times = "{model_time(earliest(flow))},{model_time(latest(flow))}"
   bytes = flow.sum(packet => Int(packet.length))
-  "{times},10.0.0.1,{flow[0].source_port},10.0.0.2,53,17,{flow.size},{bytes},{reason}\n"
+  "{times},10.0.0.{flow[0].sender},30000,10.0.0.9,80,6,{flow.size},{bytes},{reason}\n"
 }
 
 fn model_time(second: Int) -> Text {
@@ -232,7 +234,7 @@ fn model_time(second: Int) -> Text {
 }
 
 fn file_of(packets: [Sent]) -> List<u8> {
-  packets.flat_map(sent => sample_packet(sent.source_port, sent.second * 1s, sent.length).encode())
+  packets.flat_map(sent => sample_packet(host(sent.sender), sent.second * 1s, sent.length).encode())
 }
 
 // Runs the command on these packets, and compares its records with a model's.
@@ -255,7 +257,7 @@ test "the records match a simple model" (
   var packets = List<Sent>(), second = 0
   for arrival in arrivals {
     second += arrival.gap
-    packets.push(Sent { second, source_port: arrival.source_port, length: arrival.length })
+    packets.push(Sent { second, sender: arrival.sender, length: arrival.length })
   }
 
   expect_lines(packets, slots, idle, active, model_lines(packets, slots, idle, active))
@@ -274,7 +276,7 @@ test "the records of late packets match a simple model" (
   expect_lines(packets, slots, idle, active, model_lines_in_any_order(packets, slots, idle, active))
 }
 
-// Packets of four flows, which go on from the time `now`. Some are late, or from far in the future.
+// Packets of five flows, which go on from the time `now`. Some are late, or from far in the future.
 fn random_packets(edit rng: random.Rng, edit now: Int, count: Int) -> List<Sent> {
   var packets = List<Sent>()
   for _ in 0..count {
@@ -286,7 +288,7 @@ fn random_packets(edit rng: random.Rng, edit now: Int, count: Int) -> List<Sent>
       else => now
     }
 
-    packets.push(Sent { second, source_port: u16(rng.below(4)), length: u32(rng.below(1500)) })
+    packets.push(Sent { second, sender: u8(rng.below(5)), length: u32(rng.below(1500)) })
   }
 
   packets
@@ -309,13 +311,21 @@ test "a damaged byte costs at most its own header" (position: u8, new_byte: u8) 
 
 // A header of one of two flows, this many microseconds after 2023-11-14T22:13:20Z.
 fn tcp_header(micros: Int, length: u32) -> List<u8> {
-  key = FlowKey { ..sample_key(30_000), destination_port: 80, protocol: 6 }
+  key = FlowKey { ..host(1), destination: U128 { low: 0x0a00_0002 } }
   Header { time: Moment.from_seconds(1_700_000_000) + micros * 1us, key, length }.encode()
 }
 
 fn udp_header(micros: Int, length: u32) -> List<u8> {
   (source, destination) = (U128 { low: 0x0a00_0003 }, U128 { low: 0x0a00_0004 })
-  key = FlowKey { ..sample_key(30_001), source, destination }
+  key = FlowKey {
+    version: :v4,
+    source,
+    destination,
+    source_port: 30_001,
+    destination_port: 53,
+    protocol: 17,
+  }
+
   Header { time: Moment.from_seconds(1_700_000_000) + micros * 1us, key, length }.encode()
 }
 
@@ -493,16 +503,9 @@ test "a damaged file gives the records of its valid headers, up to any stop" (
 
 const tick_micros = 65_536
 
-// A header from 10.0.0.`host`, this many ticks after 2023-11-14T22:13:20Z.
-fn host_header(host: u8, tick: Int, length: u32) -> List<u8> {
-  key = FlowKey {
-    ..sample_key(30_000),
-    source: U128 { low: 0x0a00_0000 + u64(host) },
-    destination: U128 { low: 0x0a00_0009 },
-    destination_port: port_of(host),
-    protocol: 6,
-  }
-
+// A header from 10.0.0.`number`, this many ticks after 2023-11-14T22:13:20Z.
+fn host_header(number: u8, tick: Int, length: u32) -> List<u8> {
+  key = FlowKey { ..host(number), destination_port: port_of(number) }
   Header {
     time: Moment.from_seconds(1_700_000_000) + tick * tick_micros * 1us,
     key,
@@ -510,14 +513,14 @@ fn host_header(host: u8, tick: Int, length: u32) -> List<u8> {
   }.encode()
 }
 
-fn port_of(host: u8) -> u16 {
-  if host == 2 { 53 } else { 80 }
+fn port_of(number: u8) -> u16 {
+  if number == 2 { 53 } else { 80 }
 }
 
 // The line for a record of `host_header`s. `counts` is its packets, bytes and reason.
-fn host_line(host: u8, first: Int, last: Int, counts: Str) -> Text {
+fn host_line(number: u8, first: Int, last: Int, counts: Str) -> Text {
   times = "{time_after(first * tick_micros)},{time_after(last * tick_micros)}"
-  "{times},10.0.0.{host},30000,10.0.0.9,{port_of(host)},6,{counts}\n"
+  "{times},10.0.0.{number},30000,10.0.0.9,{port_of(number)},6,{counts}\n"
 }
 
 fn version_9_header() -> List<u8> {
@@ -736,21 +739,14 @@ test "two runs at once on one state act as if they took turns" with scenarios {
   })
 }
 
-// Up to a dozen headers of a few flows, which go on from the time `now`. Some are late, or from far
-// in the future, and with `has_damage` some are rejected.
+// Up to a dozen of `random_packets`. With `has_damage`, some of their headers are rejected.
 fn random_file(edit rng: random.Rng, edit now: Int, has_damage: Bool) -> List<u8> {
   var contents = List<u8>()
-  for _ in 0..rng.below(13) {
-    now += rng.below(2)
-    second = match rng.below(20) {
-      0 => 0
-      1 => 80_000
-      2..=7 => now - rng.below(9)
-      else => now
-    }
-
-    packet = sample_packet(u16(rng.below(5)), second * 1s, u32(rng.below(1500)))
-    contents.append(if has_damage and rng.below(5) == 0 { bad_header(0) } else { packet.encode() })
+  count = rng.below(13)
+  for packet in random_packets(edit rng, edit now, count) {
+    contents.append(
+      if has_damage and rng.below(5) == 0 { bad_header(0) } else { file_of([packet]) }
+    )
   }
 
   if has_damage and rng.below(4) == 0 { contents.extend(bad_header(0)[..20]) }
@@ -832,11 +828,15 @@ test "a state holds nothing of ended flows" with scenarios {
 }
 
 test "a state whose flows don't fit its own settings is refused" with scenarios {
-  (one, two) = (kept_flow(1, 0s), kept_flow(2, 0s))
-  flows: List<KeptFlow> = each([one, two, kept_flow(3, 0s)], [kept_flow(1, 30m + 1us)], [one, one])
+  (one, two) = (sample_flow(host(1), 0s, 0s), sample_flow(host(2), 0s, 0s))
+  flows: List<Flow> = each(
+    [one, two, sample_flow(host(3), 0s, 0s)],
+    [sample_flow(host(1), 0s, 30m + 1us)],
+    [one, one],
+  )
   settings = Settings { table_size: 2, timeouts: Timeouts { idle: 15s, active: 30m } }
   with_two_files(() => {
-    write_file("s", State { settings, flows }.encode())
+    write_file("s", State { settings, flows: flows.map(flow => KeptFlow.of(flow)) }.encode())
     arguments = each(
       "--table-size 2",
       "--retune --table-size 9 --active-timeout 1h",
@@ -844,10 +844,6 @@ test "a state whose flows don't fit its own settings is refused" with scenarios 
     )
     expect_refusal("s", "a.bin {arguments}", "it's cut short or damaged")
   })
-}
-
-fn kept_flow(source_port: u16, span: Duration) -> KeptFlow {
-  KeptFlow.of(Flow.of(sample_packet(source_port, 0s), 0).plus(sample_packet(source_port, span), 0))
 }
 
 // The first version that had `--state` saved this for a.bin, with a table of two slots.
@@ -922,8 +918,8 @@ fn expect_no_records(arguments: Str, kept: Str) {
 }
 
 // Like `host_header`, but every host sends to port 80.
-fn web_header(host: u8, tick: Int, length: u32) -> List<u8> {
-  var bytes = host_header(host, tick, length)
+fn web_header(number: u8, tick: Int, length: u32) -> List<u8> {
+  var bytes = host_header(number, tick, length)
   bytes[43] = 80
   bytes
 }
@@ -931,8 +927,8 @@ fn web_header(host: u8, tick: Int, length: u32) -> List<u8> {
 // Runs a command that has to succeed. Each of `records` is a host, the seconds of its first and
 // last `web_header`, and its packets, bytes and reason. `totals` is a line of standard error.
 fn expect_records(arguments: Str, records: [(u8, Str, Str, Str)], totals: Str) {
-  lines = records.map(((host, first, last, counts)) => {
-    "2023-11-14T22:13:{first}Z,2023-11-14T22:13:{last}Z,10.0.0.{host},30000,10.0.0.9,80,6,{counts}\n"
+  lines = records.map(((number, first, last, counts)) => {
+    "2023-11-14T22:13:{first}Z,2023-11-14T22:13:{last}Z,10.0.0.{number},30000,10.0.0.9,80,6,{counts}\n"
   })
 
   outcome = run_command(arguments)
@@ -1060,8 +1056,12 @@ test "shorter timeouts end no flow until a packet comes" with scenarios {
 test "an active timeout that a kept flow has already passed is refused" with scenarios {
   with_two_files(() => {
     settings = Settings { table_size: 3, timeouts: Timeouts { idle: 15s, active: 30m } }
-    flows = [kept_flow(1, 30s), kept_flow(2, 40s), kept_flow(3, 0s)]
-    write_file("s", State { settings, flows }.encode())
+    flows = [
+      sample_flow(host(1), 0s, 30s),
+      sample_flow(host(2), 0s, 40s),
+      sample_flow(host(3), 0s, 0s),
+    ]
+    write_file("s", State { settings, flows: flows.map(flow => KeptFlow.of(flow)) }.encode())
     expect_refusal(
       "s",
       "--retune --active-timeout {each(0s, 40s - 1us)} {each("", "a.bin", "--finish", "--table-size 1")}",

@@ -1,12 +1,12 @@
-import ./samples { sample_packet }
+import ./samples { host, sample_flow, sample_packet }
 
-// Meters packets that are given as a source port and a time. Each record comes back as its source
-// port, its number of packets and its reason.
-fn summarize(take meter: Meter, packets: [(u16, Duration)]) -> List<(u16, Int, Reason)> {
+// Meters packets that are given as the number of a host and a time. Each record comes back as its
+// host, its number of packets and its reason.
+fn summarize(take meter: Meter, packets: [(u8, Duration)]) -> List<(u8, Int, Reason)> {
   var records = List<Record>()
-  for (source_port, at) in packets { records.append(meter.count(sample_packet(source_port, at))) }
+  for (sender, at) in packets { records.append(meter.count(sample_packet(host(sender), at))) }
   records.append(meter.flush())
-  records.map(record => (record.flow.key.source_port, record.flow.packets, record.reason))
+  records.map(record => (u8.wrap(record.flow.key.source.low), record.flow.packets, record.reason))
 }
 
 fn with_slots(table_size: Capacity) -> Meter {
@@ -40,7 +40,7 @@ test "the largest table size takes memory only for the flows that it holds" {
 }
 
 test "packets that differ in any part of their key are in different flows" {
-  packet = sample_packet(1, 0s)
+  packet = sample_packet(host(1), 0s)
   key = packet.key
   other_keys = [
     header.FlowKey { ..key, version: :v6 },
@@ -49,7 +49,7 @@ test "packets that differ in any part of their key are in different flows" {
     header.FlowKey { ..key, version: :v6, source: key.source.shl(64).bit_or(key.source) },
     header.FlowKey { ..key, source_port: 2 },
     header.FlowKey { ..key, destination_port: 54 },
-    header.FlowKey { ..key, protocol: 6 },
+    header.FlowKey { ..key, protocol: 17 },
   ]
 
   var meter = with_slots(10)
@@ -96,7 +96,7 @@ test "after a packet from far in the future, flows are still grouped by their ow
 }
 
 test "traffic that comes steadily late isn't cut short by the traffic that's on time" {
-  packets: List<(u16, Duration)> = [(1, 60s), (2, 0s), (1, 61s), (2, 1s), (1, 62s), (2, 2s)]
+  packets: List<(u8, Duration)> = [(1, 60s), (2, 0s), (1, 61s), (2, 1s), (1, 62s), (2, 2s)]
   expect summarize(with_slots(9), packets) == [(1, 3, :end), (2, 3, :end)]
 }
 
@@ -110,21 +110,21 @@ test "after the clock is set back, an idle flow still frees its slot" {
     == [(2, 1, :idle), (1, 1, :end), (3, 1, :end)]
 }
 
-type FewPorts = u16 where it < 6
+type FewHosts = u8 where it < 6
 type ShortGap = Int where 0 <= it <= 12
 
-// The strays have ports of their own, from 100 up, and come in any order of time.
+// The strays have hosts of their own, from 100 up, and come in any order of time.
 test "packets with later times don't change the records of the traffic that follows them" (
-  strays: List<(FewPorts, u8)>,
-  arrivals: List<(FewPorts, ShortGap)>,
+  strays: List<(FewHosts, u8)>,
+  arrivals: List<(FewHosts, ShortGap)>,
 ) {
-  var traffic = List<(u16, Duration)>(), now = 0s
-  for (source_port, gap) in arrivals {
+  var traffic = List<(u8, Duration)>(), now = 0s
+  for (sender, gap) in arrivals {
     now += gap * 1s
-    traffic.push((source_port, now))
+    traffic.push((sender, now))
   }
 
-  ahead = strays.map(((source_port, lead)) => (source_port + 100, now + Int(lead) * 1s + 1us))
+  ahead = strays.map(((sender, lead)) => (sender + 100, now + Int(lead) * 1s + 1us))
   expect summarize(with_slots(12), ahead + traffic).filter(record => record.0 < 100)
     == summarize(with_slots(12), traffic)
 }
@@ -134,18 +134,13 @@ test "with timeouts of zero, only packets with the same time share a record" {
   expect summarize(meter, [(1, 1s), (1, 1s), (1, 1s + 1us)]).map(record => record.1) == [2, 1]
 }
 
-fn open_flow(source_port: u16, first: Duration, last: Duration) -> Flow {
-  Flow.of(sample_packet(source_port, first), seen: 7)
-    .plus(sample_packet(source_port, last), seen: 7)
-}
-
 fn resumed(table_size: Capacity, carried: [Flow]) -> (Meter, List<Record>)? {
   Meter.resume(table_size, Timeouts { idle: 10s, active: 25s }, carried)
 }
 
 test "carried flows keep their slots, their order and their first times" {
-  (meter, evicted) =
-    resumed(2, [open_flow(2, 20s, 24s), open_flow(1, 0s, 20s)]) else panic("refused")
+  (meter, evicted) = resumed(2, [sample_flow(host(2), 20s, 24s), sample_flow(host(1), 0s, 20s)])
+    else panic("refused")
   expect evicted == []
   expect summarize(meter, [(1, 25s)]) == [(2, 2, :end), (1, 3, :end)]
   expect summarize(meter, [(1, 26s)]) == [(1, 2, :active), (2, 2, :end), (1, 1, :end)]
@@ -153,12 +148,18 @@ test "carried flows keep their slots, their order and their first times" {
 }
 
 test "a carried flow from the future doesn't keep another from going idle" {
-  (meter, _) = resumed(9, [open_flow(1, 24h, 24h), open_flow(2, 0s, 0s)]) else panic("refused")
+  (meter, _) =
+    resumed(9, [sample_flow(host(1), 24h, 24h), sample_flow(host(2), 0s, 0s)]) else panic("refused")
   expect summarize(meter, [(3, 11s)]) == [(2, 2, :idle), (1, 2, :end), (3, 1, :end)]
 }
 
 test "the least recently seen of the carried flows are evicted until the rest fit" {
-  carried = [open_flow(1, 9s, 9s), open_flow(2, 0s, 8s), open_flow(3, 1s, 1s), open_flow(4, 0s, 2s)]
+  carried = [
+    sample_flow(host(1), 9s, 9s),
+    sample_flow(host(2), 0s, 8s),
+    sample_flow(host(3), 1s, 1s),
+    sample_flow(host(4), 0s, 2s),
+  ]
   (meter, evicted) = resumed(2, carried) else panic("refused")
   expect evicted == carried[..2].map(flow => Record { flow, reason: :evicted })
   expect summarize(meter, []) == [(3, 2, :end), (4, 2, :end)]
@@ -166,11 +167,11 @@ test "the least recently seen of the carried flows are evicted until the rest fi
 }
 
 test "flows that no table could have held aren't carried" {
-  expect resumed(1, [open_flow(1, 0s, 25s)]) is not none
-  expect resumed(1, [open_flow(1, 0s, 25s + 1us)]) is none
-  expect resumed(1, [open_flow(1, 0s, 25s + 1us), open_flow(2, 0s, 0s)]) is none
+  expect resumed(1, [sample_flow(host(1), 0s, 25s)]) is not none
+  expect resumed(1, [sample_flow(host(1), 0s, 25s + 1us)]) is none
+  expect resumed(1, [sample_flow(host(1), 0s, 25s + 1us), sample_flow(host(2), 0s, 0s)]) is none
 
   // Both, one or neither of the two with the same key would be evicted.
-  twins = [open_flow(1, 0s, 0s), open_flow(1, 1s, 1s), open_flow(2, 0s, 0s)]
+  twins = [sample_flow(host(1), 0s, 0s), sample_flow(host(1), 1s, 1s), sample_flow(host(2), 0s, 0s)]
   expect resumed(each(1, 2, 3), twins) is none
 }

@@ -1,13 +1,14 @@
 import ./flow { Flow }
 import ./header { FlowKey }
-import ./samples { sample_packet }
+import ./samples { host, sample_packet }
 
 test "a record is one line of CSV" {
-  flow = Flow.of(sample_packet(4000, 1s, 60), seen: 0)
-    .plus(sample_packet(4000, 61s + 7us, 1500), seen: 1)
+  key = FlowKey { ..host(1), source_port: 4000, destination_port: 53, protocol: 17 }
+  flow =
+    Flow.of(sample_packet(key, 1s, 60), seen: 0).plus(sample_packet(key, 61s + 7us, 1500), seen: 1)
   expect record_line(Record { flow, reason: :evicted })
     == "1970-01-01T00:00:01.000000Z,1970-01-01T00:01:01.000007Z,"
-      + "10.0.0.1,4000,10.0.0.2,53,17,2,1560,evicted\n"
+      + "10.0.0.1,4000,10.0.0.9,53,17,2,1560,evicted\n"
 }
 
 test "IPv6 addresses are written in their usual form, and never as IPv4" {
@@ -32,7 +33,7 @@ test "the totals count the file and the records separately" {
     FileTotals { name: "b", rejected_headers: 1 },
   ]
   var totals = Totals { files }
-  packet = sample_packet(1, 0s, 60)
+  packet = sample_packet(host(1), 0s, 60)
   totals.add_packet(packet)
   totals.add_record(Record { flow: Flow.of(packet, seen: 0).plus(packet, seen: 1), reason: :end })
   totals.add_record(Record { flow: Flow.of(packet, seen: 0), reason: :end })

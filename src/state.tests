@@ -1,8 +1,8 @@
 import u128 { U128 }
-import ./samples { sample_packet }
+import ./samples { host, sample_packet }
 
 fn sample_state() -> State {
-  small = Flow.of(sample_packet(1, 5s), seen: 0)
+  small = Flow.of(sample_packet(host(1), 5s), seen: 0)
   key = FlowKey { ..small.key, version: :v6, source: U128 { high: u64.max_value(), low: 1 } }
   large = Flow {
     ..small,
