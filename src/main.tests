@@ -2,21 +2,16 @@
 import codec
 import random
 import sim
-import u128 { U128 }
 import server/scenarios {
   CommandResult, check_all_or_nothing, check_concurrent, main_host, read_file_bytes, run_command,
   set_disk_fault, start_command, write_file,
 }
 import ./flow { Flow }
-import ./header { FlowKey, Header }
-import ./samples { host, sample_flow, sample_packet }
+import ./header { FlowKey }
+import ./samples { bad_header, csv_of, header_of, host, record_of, sample_flow, tick }
 
 fn sample_file() -> List<u8> {
-  [
-    sample_packet(host(1), 0s, 10),
-    sample_packet(host(2), 1s, 20),
-    sample_packet(host(1), 2s, 40),
-  ].flat_map(packet => packet.encode())
+  concat([header_of(host(1), 0s, 10), header_of(host(2), 1s, 20), header_of(host(1), 2s, 40)])
 }
 
 fn with_file(contents: [u8], scene: fn()) {
@@ -61,9 +56,8 @@ test "each timeout has its own option" with scenarios {
 }
 
 test "the timeouts are 15 seconds and 30 minutes by default" with scenarios {
-  steady = List.filled_by(121, step => sample_packet(host(1), step * 15s))
-  packets = steady + [sample_packet(host(1), 30m + 1us), sample_packet(host(1), 30m + 15s + 2us)]
-  with_file(packets.flat_map(packet => packet.encode()), () => {
+  times = List.filled_by(121, step => step * 15s) + [30m + 1us, 30m + 15s + 2us]
+  with_file(times.flat_map(at => header_of(host(1), at, 100)), () => {
     endings =
       run_command("in").stdout.lines()[1..].map(line => line.split(',').list()[7..].join(","))
     expect endings == ["121,12100,active", "1,100,idle", "1,100,end"]
@@ -73,7 +67,7 @@ test "the timeouts are 15 seconds and 30 minutes by default" with scenarios {
 test "an empty file has no records" with scenarios {
   with_file([], () => {
     outcome = run_command("in")
-    expect outcome.exit_code == 0 and outcome.stdout == report.column_names
+    expect outcome.exit_code == 0 and outcome.stdout == csv_of([])
     expect outcome.stderr.starts_with("file:    packets=0 bytes=0 rejected=0\n")
   })
 }
@@ -223,18 +217,12 @@ fn latest(flow: [Sent]) -> Int {
 }
 
 fn model_line(flow: [Sent], reason: Str) -> Text {
-  times = "{model_time(earliest(flow))},{model_time(latest(flow))}"
-  bytes = flow.sum(packet => Int(packet.length))
-  "{times},10.0.0.{flow[0].sender},30000,10.0.0.9,80,6,{flow.size},{bytes},{reason}\n"
-}
-
-fn model_time(second: Int) -> Text {
-  clock = [second / 3600, second / 60 % 60, second % 60]
-  "1970-01-01T{clock.map(part => part.zero_pad(2)).join(":")}.000000Z"
+  counts = "{flow.size},{flow.sum(packet => Int(packet.length))},{reason}"
+  record_of(host(flow[0].sender), earliest(flow) * 1s, latest(flow) * 1s, counts)
 }
 
 fn file_of(packets: [Sent]) -> List<u8> {
-  packets.flat_map(sent => sample_packet(host(sent.sender), sent.second * 1s, sent.length).encode())
+  packets.flat_map(sent => header_of(host(sent.sender), sent.second * 1s, sent.length))
 }
 
 // Runs the command on these packets, and compares its records with a model's.
@@ -244,7 +232,7 @@ fn expect_lines(packets: [Sent], slots: Int, idle: Int, active: Int, expected: [
     outcome =
       run_command("in --table-size {slots} --idle-timeout {idle}s --active-timeout {active}s")
     expect outcome.exit_code == 0
-    expect outcome.stdout == report.column_names + expected.join("")
+    expect outcome.stdout == csv_of(expected)
   })
 }
 
@@ -309,57 +297,23 @@ test "a damaged byte costs at most its own header" (position: u8, new_byte: u8) 
 
 // ## Damaged files
 
-// A header of one of two flows, this many microseconds after 2023-11-14T22:13:20Z.
-fn tcp_header(micros: Int, length: u32) -> List<u8> {
-  key = FlowKey { ..host(1), destination: U128 { low: 0x0a00_0002 } }
-  Header { time: Moment.from_seconds(1_700_000_000) + micros * 1us, key, length }.encode()
-}
+const dns_query = FlowKey { ..host(3), source_port: 30_001, destination_port: 53, protocol: 17 }
 
-fn udp_header(micros: Int, length: u32) -> List<u8> {
-  (source, destination) = (U128 { low: 0x0a00_0003 }, U128 { low: 0x0a00_0004 })
-  key = FlowKey {
-    version: :v4,
-    source,
-    destination,
-    source_port: 30_001,
-    destination_port: 53,
-    protocol: 17,
-  }
-
-  Header { time: Moment.from_seconds(1_700_000_000) + micros * 1us, key, length }.encode()
-}
-
-// Its IP version is 5.
-fn bad_header(micros: Int) -> List<u8> {
-  var bytes = tcp_header(micros, 100)
-  bytes[44] = 5
-  bytes
-}
-
-// The line for a record of `tcp_header`s. `counts` is its packets, bytes and reason.
-fn tcp_line(first: Int, last: Int, counts: Str) -> Text {
-  "{time_after(first)},{time_after(last)},10.0.0.1,30000,10.0.0.2,80,6,{counts}\n"
-}
-
-fn udp_line(micros: Int, counts: Str) -> Text {
-  "{time_after(micros)},{time_after(micros)},10.0.0.3,30001,10.0.0.4,53,17,{counts}\n"
-}
-
-fn time_after(micros: Int) -> Text { "2023-11-14T22:13:20.{micros.zero_pad(6)}Z" }
-
+// After the loss, the last byte of each time is read as its first. So 32 makes that header's time
+// too late, while the one with 1 would pass as valid if the run read that far.
 test "no record is made up from a file that has lost bytes" with scenarios {
   contents = concat([
-    tcp_header(32, 60),
-    tcp_header(65_568, 1400),
-    udp_header(131_104, 80)[7..],
-    tcp_header(196_640, 1400),
-    udp_header(262_145, 80),
-    tcp_header(327_712, 40),
-    tcp_header(393_248, 40),
+    header_of(host(1), tick(0) + 32us, 60),
+    header_of(host(1), tick(1) + 32us, 1400),
+    header_of(dns_query, tick(2) + 32us, 80)[7..],
+    header_of(host(1), tick(3) + 32us, 1400),
+    header_of(dns_query, tick(4) + 1us, 80),
+    header_of(host(1), tick(5) + 32us, 40),
+    header_of(host(1), tick(6) + 32us, 40),
   ])
   expected = CommandResult {
     exit_code: 3,
-    stdout: report.column_names + tcp_line(32, 65_568, "2,1460,end"),
+    stdout: csv_of([record_of(host(1), tick(0) + 32us, tick(1) + 32us, "2,1460,end")]),
     stderr: """
       flowmeter: rejected the header at byte 100: its time is after the year 9999
       flowmeter: rejected the header at byte 150: its time is after the year 9999
@@ -382,45 +336,65 @@ fn expect_run(options: Str, contents: [u8], exit_code: Int, lines: [Text], messa
   with_file(contents, () => {
     outcome = run_command("in {options}")
     expect outcome.exit_code == exit_code and outcome.stderr.contains(message)
-    expect outcome.stdout == report.column_names + lines.join("")
+    expect outcome.stdout == csv_of(lines)
     expect run_command("- {options}", input: contents) == outcome
   })
 }
 
 test "a valid header between two rejected ones keeps the run going" with scenarios {
   contents = concat([
-    tcp_header(32, 60),
-    bad_header(65_536),
-    tcp_header(131_104, 1400),
-    bad_header(196_608),
-    udp_header(262_176, 80),
+    header_of(host(1), tick(0), 60),
+    bad_header(),
+    header_of(host(1), tick(2), 1400),
+    bad_header(),
+    header_of(dns_query, tick(4), 80),
   ])
-  lines = [tcp_line(32, 131_104, "2,1460,end"), udp_line(262_176, "1,80,end")]
+  lines = [
+    record_of(host(1), tick(0), tick(2), "2,1460,end"),
+    record_of(dns_query, tick(4), tick(4), "1,80,end"),
+  ]
   expect_run("", contents, 1, lines, "rejected=2")
 }
 
 fn file_with_zeros() -> List<u8> {
   zeros = List.filled(3 * header.size, u8(0))
-  concat([tcp_header(32, 60), udp_header(65_568, 80), zeros, tcp_header(327_712, 1400)])
+  concat([
+    header_of(host(1), tick(0), 60),
+    header_of(dns_query, tick(1), 80),
+    zeros,
+    header_of(host(1), tick(5), 1400),
+  ])
 }
 
 test "a third rejected header isn't counted, and nor is a valid one after it" with scenarios {
-  lines = [tcp_line(32, 32, "1,60,end"), udp_line(65_568, "1,80,end")]
+  lines = [
+    record_of(host(1), tick(0), tick(0), "1,60,end"),
+    record_of(dns_query, tick(1), tick(1), "1,80,end"),
+  ]
   expect_run("", file_with_zeros(), 3, lines, "rejected=2")
 }
 
 test "--keep-going meters what comes after a block of zeros" with scenarios {
-  lines = [udp_line(65_568, "1,80,end"), tcp_line(32, 327_712, "2,1460,end")]
+  lines = [
+    record_of(dns_query, tick(1), tick(1), "1,80,end"),
+    record_of(host(1), tick(0), tick(5), "2,1460,end"),
+  ]
   expect_run("--keep-going", file_with_zeros(), 1, lines, "rejected=3")
 }
 
 test "a last header that is cut short stops the run only after a rejected one" with scenarios {
-  (first, last) = (tcp_header(32, 60), tcp_header(131_104, 40))
-  after_valid = concat([first, tcp_header(65_568, 1400), last[..20]])
-  expect_run("", after_valid, 1, [tcp_line(32, 65_568, "2,1460,end")], "rejected=1")
+  (first, last) = (header_of(host(1), tick(0), 60), header_of(host(1), tick(2), 40))
+  after_valid = concat([first, header_of(host(1), tick(1), 1400), last[..20]])
+  expect_run("", after_valid, 1, [record_of(host(1), tick(0), tick(1), "2,1460,end")], "rejected=1")
 
-  after_rejected = concat([first, bad_header(65_536), last[..20]])
-  expect_run("", after_rejected, 3, [tcp_line(32, 32, "1,60,end")], "stopped at byte 50,")
+  after_rejected = concat([first, bad_header(), last[..20]])
+  expect_run(
+    "",
+    after_rejected,
+    3,
+    [record_of(host(1), tick(0), tick(0), "1,60,end")],
+    "stopped at byte 50,",
+  )
 }
 
 test "a file of text is stopped at its start" with scenarios {
@@ -430,14 +404,17 @@ test "a file of text is stopped at its start" with scenarios {
 
 test "a packet after the stop evicts nothing" with scenarios {
   contents = concat([
-    tcp_header(32, 60),
-    bad_header(65_536),
-    udp_header(131_104, 80),
-    bad_header(196_608),
-    bad_header(262_144),
-    tcp_header(327_712, 1400),
+    header_of(host(1), tick(0), 60),
+    bad_header(),
+    header_of(dns_query, tick(2), 80),
+    bad_header(),
+    bad_header(),
+    header_of(host(1), tick(5), 1400),
   ])
-  lines = [tcp_line(32, 32, "1,60,evicted"), udp_line(131_104, "1,80,end")]
+  lines = [
+    record_of(host(1), tick(0), tick(0), "1,60,evicted"),
+    record_of(dns_query, tick(2), tick(2), "1,80,end"),
+  ]
   expect_run("--table-size 1", contents, 3, lines, "stopped at byte 150,")
 }
 
@@ -447,8 +424,8 @@ type DamagedBytes = Int where 1 <= it <= 120
 fn damaged_file(damages: [(Damage, u16, DamagedBytes)]) -> List<u8> {
   var contents = List<u8>()
   for step in 0..12 {
-    micros = step * 65_537
-    contents.append(if step % 3 == 2 { udp_header(micros, 80) } else { tcp_header(micros, 1400) })
+    (key, length): (FlowKey, u32) = if step % 3 == 2 { (dns_query, 80) } else { (host(1), 1400) }
+    contents.append(header_of(key, tick(step) + step * 1us, length))
   }
 
   for (damage, position, count) in damages {
@@ -501,46 +478,20 @@ test "a damaged file gives the records of its valid headers, up to any stop" (
 
 // ## Several files
 
-const tick_micros = 65_536
-
-// A header from 10.0.0.`number`, this many ticks after 2023-11-14T22:13:20Z.
-fn host_header(number: u8, tick: Int, length: u32) -> List<u8> {
-  key = FlowKey { ..host(number), destination_port: port_of(number) }
-  Header {
-    time: Moment.from_seconds(1_700_000_000) + tick * tick_micros * 1us,
-    key,
-    length,
-  }.encode()
-}
-
-fn port_of(number: u8) -> u16 {
-  if number == 2 { 53 } else { 80 }
-}
-
-// The line for a record of `host_header`s. `counts` is its packets, bytes and reason.
-fn host_line(number: u8, first: Int, last: Int, counts: Str) -> Text {
-  times = "{time_after(first * tick_micros)},{time_after(last * tick_micros)}"
-  "{times},10.0.0.{number},30000,10.0.0.9,{port_of(number)},6,{counts}\n"
-}
-
-fn version_9_header() -> List<u8> {
-  var bytes = host_header(1, 0, 40)
-  bytes[44] = 9
-  bytes
-}
-
-fn csv_of(lines: [Text]) -> Text { report.column_names + lines.join("") }
-
 test "files share their flows, but not their offsets or their rejections" with scenarios {
-  a = concat([host_header(1, 0, 60), host_header(2, 1, 80), host_header(1, 2, 1400)[..37]])
-  b = concat([version_9_header(), host_header(1, 3, 1400), host_header(3, 4, 40)])
+  a = concat([
+    header_of(host(1), tick(0), 60),
+    header_of(host(2), tick(1), 80),
+    header_of(host(1), tick(2), 1400)[..37],
+  ])
+  b = concat([bad_header(), header_of(host(1), tick(3), 1400), header_of(host(3), tick(4), 40)])
   scenarios.run(main, autostart: false, files: [("a.bin", a), ("b.bin", b)], () => {
     expect run_command("a.bin b.bin") == CommandResult {
       exit_code: 1,
       stdout: csv_of([
-        host_line(2, 1, 1, "1,80,end"),
-        host_line(1, 0, 3, "2,1460,end"),
-        host_line(3, 4, 4, "1,40,end"),
+        record_of(host(2), tick(1), tick(1), "1,80,end"),
+        record_of(host(1), tick(0), tick(3), "2,1460,end"),
+        record_of(host(3), tick(4), tick(4), "1,40,end"),
       ]),
       stderr: """
         flowmeter: a.bin: rejected the header at byte 100: the file ends partway through it
@@ -555,21 +506,21 @@ test "files share their flows, but not their offsets or their rejections" with s
 }
 
 test "a stop ends every open flow, but only its own file" with scenarios {
-  a = concat([host_header(1, 0, 60), host_header(2, 1, 80)])
+  a = concat([header_of(host(1), tick(0), 60), header_of(host(2), tick(1), 80)])
   b = concat([
-    host_header(1, 2, 1400),
-    version_9_header(),
-    version_9_header(),
-    host_header(2, 3, 80),
+    header_of(host(1), tick(2), 1400),
+    bad_header(),
+    bad_header(),
+    header_of(host(2), tick(3), 80),
   ])
-  c = host_header(1, 4, 40)
+  c = header_of(host(1), tick(4), 40)
   scenarios.run(main, autostart: false, files: [("a.bin", a), ("b.bin", b), ("c.bin", c)], () => {
     expect run_command("a.bin b.bin c.bin") == CommandResult {
       exit_code: 3,
       stdout: csv_of([
-        host_line(2, 1, 1, "1,80,end"),
-        host_line(1, 0, 2, "2,1460,end"),
-        host_line(1, 4, 4, "1,40,end"),
+        record_of(host(2), tick(1), tick(1), "1,80,end"),
+        record_of(host(1), tick(0), tick(2), "2,1460,end"),
+        record_of(host(1), tick(4), tick(4), "1,40,end"),
       ]),
       stderr: """
         flowmeter: b.bin: rejected the header at byte 50: its IP version isn't 4 or 6
@@ -585,19 +536,19 @@ test "a stop ends every open flow, but only its own file" with scenarios {
 }
 
 test "a file that can't be opened fails the run in its turn" with scenarios {
-  with_file(concat([host_header(1, 0, 60), host_header(2, 1, 80)]), () => {
+  with_file(concat([header_of(host(1), tick(0), 60), header_of(host(2), tick(1), 80)]), () => {
     stderr = "flowmeter: \"x\": no such file or folder\n"
     expect run_command("x in") == CommandResult { exit_code: 2, stderr }
 
-    stdout = csv_of([host_line(1, 0, 0, "1,60,evicted")])
+    stdout = csv_of([record_of(host(1), tick(0), tick(0), "1,60,evicted")])
     expect run_command("in x in --table-size 1") == CommandResult { exit_code: 2, stdout, stderr }
   })
 }
 
 test "a file that's given twice is counted twice, under each name as it was given" with scenarios {
-  with_file(concat([host_header(1, 0, 60), version_9_header()]), () => {
+  with_file(concat([header_of(host(1), tick(0), 60), bad_header()]), () => {
     outcome = run_command("in ./in")
-    expect outcome.stdout == csv_of([host_line(1, 0, 0, "2,120,end")])
+    expect outcome.stdout == csv_of([record_of(host(1), tick(0), tick(0), "2,120,end")])
     expect outcome.stderr.starts_with("flowmeter: in: rejected the header at byte 50")
     expect outcome.stderr.contains("\nflowmeter: ./in: rejected the header at byte 50")
   })
@@ -606,8 +557,12 @@ test "a file that's given twice is counted twice, under each name as it was give
 // ## A state
 
 fn with_two_files(scene: fn()) {
-  a = concat([host_header(1, 0, 60), host_header(2, 1, 80), host_header(1, 2, 1400)])
-  b = concat([host_header(3, 3, 40), host_header(1, 4, 40)])
+  a = concat([
+    header_of(host(1), tick(0), 60),
+    header_of(host(2), tick(1), 80),
+    header_of(host(1), tick(2), 1400),
+  ])
+  b = concat([header_of(host(3), tick(3), 40), header_of(host(1), tick(4), 40)])
   scenarios.run(main, autostart: false, files: [("a.bin", a), ("b.bin", b)], scene)
 }
 
@@ -636,7 +591,7 @@ test "open flows are carried from run to run, and a run that fails can be repeat
     expect_refusal("meter.state", "--table-size 3 b.bin", "its flows were kept with --table-size 2")
 
     before = read_file_bytes("meter.state")
-    evicted = csv_of([host_line(2, 1, 1, "1,80,evicted")])
+    evicted = csv_of([record_of(host(2), tick(1), tick(1), "1,80,evicted")])
     expect run_command("--state meter.state --table-size 2 b.bin missing.bin") == CommandResult {
       exit_code: 2,
       stdout: evicted,
@@ -657,7 +612,10 @@ test "open flows are carried from run to run, and a run that fails can be repeat
     }
 
     expect run_command("--state meter.state --table-size 2 --finish") == CommandResult {
-      stdout: csv_of([host_line(3, 3, 3, "1,40,end"), host_line(1, 0, 4, "3,1500,end")]),
+      stdout: csv_of([
+        record_of(host(3), tick(3), tick(3), "1,40,end"),
+        record_of(host(1), tick(0), tick(4), "3,1500,end"),
+      ]),
       stderr: """
         file:    packets=0 bytes=0 rejected=0
         records: packets=4 bytes=1540 count=2
@@ -719,7 +677,7 @@ test "a state that another run is using is refused, until that run ends" with sc
     if each(true, false) { expect run_command("--state s a.bin").exit_code == 0 }
     before = read_file_bytes("s")
     first = start_command("--state s -")
-    first.type_bytes(host_header(1, 5, 40))
+    first.type_bytes(header_of(host(1), tick(5), 40))
     expect first.wait_for_exit(1s) is none
     expect_refusal("s", "b.bin", "another run is using it")
     expect run_command("--state other b.bin").exit_code == 0
@@ -744,12 +702,10 @@ fn random_file(edit rng: random.Rng, edit now: Int, has_damage: Bool) -> List<u8
   var contents = List<u8>()
   count = rng.below(13)
   for packet in random_packets(edit rng, edit now, count) {
-    contents.append(
-      if has_damage and rng.below(5) == 0 { bad_header(0) } else { file_of([packet]) }
-    )
+    contents.append(if has_damage and rng.below(5) == 0 { bad_header() } else { file_of([packet]) })
   }
 
-  if has_damage and rng.below(4) == 0 { contents.extend(bad_header(0)[..20]) }
+  if has_damage and rng.below(4) == 0 { contents.extend(bad_header()[..20]) }
   contents
 }
 
@@ -805,22 +761,27 @@ test "however files are shared among runs, the records are those of one run" (
 
 test "a stop writes the carried flows too, and only later ones are kept" with scenarios {
   with_two_files(() => {
-    write_file("bad", concat([version_9_header(), version_9_header()]))
+    write_file("bad", concat([bad_header(), bad_header()]))
     expect run_command("--state s a.bin").exit_code == 0
     stopped = run_command("--state s bad b.bin")
     expect stopped.exit_code == 3 and stopped.stderr.ends_with("packets=2 bytes=80 flows=2\n")
-    expect stopped.stdout
-      == csv_of([host_line(2, 1, 1, "1,80,end"), host_line(1, 0, 2, "2,1460,end")])
+    expect stopped.stdout == csv_of([
+      record_of(host(2), tick(1), tick(1), "1,80,end"),
+      record_of(host(1), tick(0), tick(2), "2,1460,end"),
+    ])
 
     last = run_command("--state s bad")
     expect last.exit_code == 3 and last.stderr.ends_with("packets=0 bytes=0 flows=0\n")
-    expect last.stdout == csv_of([host_line(3, 3, 3, "1,40,end"), host_line(1, 4, 4, "1,40,end")])
+    expect last.stdout == csv_of([
+      record_of(host(3), tick(3), tick(3), "1,40,end"),
+      record_of(host(1), tick(4), tick(4), "1,40,end"),
+    ])
   })
 }
 
 test "a state holds nothing of ended flows" with scenarios {
   with_two_files(() => {
-    write_file("earlier", concat([host_header(7, 9, 99), version_9_header(), version_9_header()]))
+    write_file("earlier", concat([header_of(host(7), tick(9), 99), bad_header(), bad_header()]))
     expect run_command("--state with earlier a.bin").exit_code == 3
     expect run_command("--state without a.bin").exit_code == 0
     expect read_file_bytes("with") == read_file_bytes("without")
@@ -846,7 +807,7 @@ test "a state whose flows don't fit its own settings is refused" with scenarios 
   })
 }
 
-// The first version that had `--state` saved this for a.bin, with a table of two slots.
+// The first version that had `--state` saved these two flows, with a table of two slots.
 const first_version_state = """
   666c6f776d657465722073746174650a820e13eeab82d3cd30f00282920c5a401ac0e1e41b00d2496ba2050263
   c09079a0b5b5f8bb011e00401f18240a06868a2f1732309661d6e6e89dfe19307562001b0200000a183562001b
@@ -855,10 +816,13 @@ const first_version_state = """
   """
 
 test "a state that an earlier version saved still opens" with scenarios {
+  to_port_53 = FlowKey { ..host(2), destination_port: 53 }
   with_two_files(() => {
     write_file("s", codec.from_hex(first_version_state.replace("\n", "")) else panic("not hex"))
-    expect run_command("--state s --table-size 2 --finish").stdout
-      == csv_of([host_line(2, 1, 1, "1,80,end"), host_line(1, 0, 2, "2,1460,end")])
+    expect run_command("--state s --table-size 2 --finish").stdout == csv_of([
+      record_of(to_port_53, tick(1), tick(1), "1,80,end"),
+      record_of(host(1), tick(0), tick(2), "2,1460,end"),
+    ])
   })
 }
 
@@ -867,13 +831,13 @@ test "a state that an earlier version saved still opens" with scenarios {
 test "open flows go on with new values, which the state then remembers" with scenarios {
   with_two_files(() => {
     c = concat([
-      host_header(4, 5, 60),
-      host_header(1, 15, 80),
-      host_header(1, 26, 1400),
-      host_header(1, 35, 40),
+      header_of(host(4), tick(5), 60),
+      header_of(host(1), tick(15), 80),
+      header_of(host(1), tick(26), 1400),
+      header_of(host(1), tick(35), 40),
     ])
     write_file("c.bin", c)
-    expect_no_records("--state s --table-size 2 a.bin", "kept:    packets=3 bytes=1540 flows=2")
+    expect_records("--state s --table-size 2 a.bin", [], "kept:    packets=3 bytes=1540 flows=2")
 
     // A run that fails leaves the old values.
     expect run_command("--state s --retune --table-size 4 b.bin missing.bin") == CommandResult {
@@ -885,18 +849,18 @@ test "open flows go on with new values, which the state then remembers" with sce
     expect_refusal("s", "--table-size 4 b.bin", "its flows were kept with --table-size 2")
 
     kept = "kept:    packets=5 bytes=1620 flows=3"
-    expect_no_records("--state s --retune --table-size 4 b.bin", kept)
+    expect_records("--state s --retune --table-size 4 b.bin", [], kept)
     expect_refusal("s", "--table-size 2 c.bin", "its flows were kept with --table-size 4")
 
     values = "--table-size 3 --idle-timeout 1s --active-timeout 2s"
-    expect_no_records("--state s --retune {values}", kept)
+    expect_records("--state s --retune {values}", [], kept)
     expect run_command("--state s {values} --finish c.bin") == CommandResult {
       stdout: csv_of([
-        host_line(2, 1, 1, "1,80,evicted"),
-        host_line(3, 3, 3, "1,40,idle"),
-        host_line(4, 5, 5, "1,60,idle"),
-        "2023-11-14T22:13:20.000000Z,2023-11-14T22:13:21.703936Z,10.0.0.1,30000,10.0.0.9,80,6,5,2980,active\n",
-        "2023-11-14T22:13:22.293760Z,2023-11-14T22:13:22.293760Z,10.0.0.1,30000,10.0.0.9,80,6,1,40,end\n",
+        record_of(host(2), tick(1), tick(1), "1,80,evicted"),
+        record_of(host(3), tick(3), tick(3), "1,40,idle"),
+        record_of(host(4), tick(5), tick(5), "1,60,idle"),
+        record_of(host(1), tick(0), tick(26), "5,2980,active"),
+        record_of(host(1), tick(35), tick(35), "1,40,end"),
       ]),
       stderr: """
         file:    packets=4 bytes=1580 rejected=0
@@ -910,57 +874,49 @@ test "open flows go on with new values, which the state then remembers" with sce
   })
 }
 
-// Runs a command that has to succeed without ending a flow. `kept` is the last line of its totals.
-fn expect_no_records(arguments: Str, kept: Str) {
+// Runs a command with `--state`, which has to succeed and write just these records. `totals` is one
+// line of its totals.
+fn expect_records(arguments: Str, records: [Text], totals: Str) {
   outcome = run_command(arguments)
-  expect outcome.exit_code == 0 and outcome.stdout == csv_of([])
-  expect outcome.stderr.lines().last() == kept
-}
-
-// Like `host_header`, but every host sends to port 80.
-fn web_header(number: u8, tick: Int, length: u32) -> List<u8> {
-  var bytes = host_header(number, tick, length)
-  bytes[43] = 80
-  bytes
-}
-
-// Runs a command that has to succeed. Each of `records` is a host, the seconds of its first and
-// last `web_header`, and its packets, bytes and reason. `totals` is a line of standard error.
-fn expect_records(arguments: Str, records: [(u8, Str, Str, Str)], totals: Str) {
-  lines = records.map(((number, first, last, counts)) => {
-    "2023-11-14T22:13:{first}Z,2023-11-14T22:13:{last}Z,10.0.0.{number},30000,10.0.0.9,80,6,{counts}\n"
-  })
-
-  outcome = run_command(arguments)
-  expect outcome.exit_code == 0 and outcome.stdout == csv_of(lines)
-  expect outcome.stderr.lines().has(totals)
+  expect outcome.exit_code == 0 and outcome.stdout == csv_of(records)
+  lines = outcome.stderr.lines()
+  expect lines.has(totals) and lines[lines.size - 1].starts_with("kept:")
 }
 
 test "a retune changes only the values that it's given" with scenarios {
-  a = concat([web_header(1, 0, 60), web_header(2, 1, 40), web_header(1, 2, 1400)])
-  b = concat([
-    web_header(3, 3, 80),
-    web_header(1, 20, 60),
-    web_header(1, 40, 40),
-    web_header(1, 50, 80),
+  a = concat([
+    header_of(host(1), tick(0), 60),
+    header_of(host(2), tick(1), 40),
+    header_of(host(1), tick(2), 1400),
   ])
-  c = concat([web_header(2, 55, 60), web_header(3, 56, 40), web_header(4, 57, 80)])
-  d = concat([web_header(1, 60, 60), web_header(1, 95, 40)])
+  b = concat([
+    header_of(host(3), tick(3), 80),
+    header_of(host(1), tick(20), 60),
+    header_of(host(1), tick(40), 40),
+    header_of(host(1), tick(50), 80),
+  ])
+  c = concat([
+    header_of(host(2), tick(55), 60),
+    header_of(host(3), tick(56), 40),
+    header_of(host(4), tick(57), 80),
+  ])
+  d = concat([header_of(host(1), tick(60), 60), header_of(host(1), tick(95), 40)])
   with_file([], () => {
     for (name, contents) in [("a", a), ("b", b), ("c", c), ("d", d)] {
       write_file("{name}.bin", contents)
     }
 
-    expect_no_records(
+    expect_records(
       "--state s --table-size 2 --idle-timeout 2s a.bin",
+      [],
       "kept:    packets=3 bytes=1500 flows=2",
     )
     expect_records(
       "--state s --retune --active-timeout 3s b.bin",
       [
-        (2, "20.065536", "20.065536", "1,40,evicted"),
-        (3, "20.196608", "20.196608", "1,80,idle"),
-        (1, "20.000000", "22.621440", "4,1560,active"),
+        record_of(host(2), tick(1), tick(1), "1,40,evicted"),
+        record_of(host(3), tick(3), tick(3), "1,80,idle"),
+        record_of(host(1), tick(0), tick(40), "4,1560,active"),
       ],
       "reasons: idle=1 active=1 evicted=1 end=0",
     )
@@ -973,17 +929,18 @@ test "a retune changes only the values that it's given" with scenarios {
     )
 
     // A value that's given counts, even if it's the default.
-    expect_no_records(
+    expect_records(
       "--state s --retune --table-size 65536 c.bin",
+      [],
       "kept:    packets=4 bytes=260 flows=4",
     )
     expect_records(
       "--state s --idle-timeout 2s --active-timeout 3s --finish",
       [
-        (1, "23.276800", "23.276800", "1,80,end"),
-        (2, "23.604480", "23.604480", "1,60,end"),
-        (3, "23.670016", "23.670016", "1,40,end"),
-        (4, "23.735552", "23.735552", "1,80,end"),
+        record_of(host(1), tick(50), tick(50), "1,80,end"),
+        record_of(host(2), tick(55), tick(55), "1,60,end"),
+        record_of(host(3), tick(56), tick(56), "1,40,end"),
+        record_of(host(4), tick(57), tick(57), "1,80,end"),
       ],
       "carried: packets=4 bytes=260 flows=4",
     )
@@ -991,12 +948,15 @@ test "a retune changes only the values that it's given" with scenarios {
     // A state with no flows still has its values, and a missing one has the defaults.
     expect_records(
       "--state s --retune --finish d.bin",
-      [(1, "23.932160", "23.932160", "1,60,idle"), (1, "26.225920", "26.225920", "1,40,end")],
+      [
+        record_of(host(1), tick(60), tick(60), "1,60,idle"),
+        record_of(host(1), tick(95), tick(95), "1,40,end"),
+      ],
       "reasons: idle=1 active=0 evicted=0 end=1",
     )
     expect_records(
       "--state new --retune --finish d.bin",
-      [(1, "23.932160", "26.225920", "2,100,end")],
+      [record_of(host(1), tick(60), tick(95), "2,100,end")],
       "reasons: idle=0 active=0 evicted=0 end=1",
     )
   })
@@ -1014,7 +974,10 @@ test "a smaller table evicts the least recently seen flows before anything else"
   with_two_files(() => {
     expect run_command("--state s a.bin b.bin").exit_code == 0
     before = read_file_bytes("s") else panic("it wasn't saved")
-    evicted = [host_line(2, 1, 1, "1,80,evicted"), host_line(3, 3, 3, "1,40,evicted")]
+    evicted = [
+      record_of(host(2), tick(1), tick(1), "1,80,evicted"),
+      record_of(host(3), tick(3), tick(3), "1,40,evicted"),
+    ]
     retune = "--state s --retune --table-size 1"
 
     failed = run_command("{retune} missing.bin")
@@ -1034,22 +997,27 @@ test "a smaller table evicts the least recently seen flows before anything else"
 
     write_file("s", before)
     expect run_command("{retune} --finish").stdout
-      == csv_of(evicted + [host_line(1, 0, 4, "3,1500,end")])
+      == csv_of(evicted + [record_of(host(1), tick(0), tick(4), "3,1500,end")])
 
     // All three flows are idle by the time of this packet, but only one still has a slot.
     write_file("s", before)
-    expect run_command("{retune} --idle-timeout 0s -", input: host_header(2, 9, 80)).stdout
-      == csv_of(evicted + [host_line(1, 0, 4, "3,1500,idle")])
+    expect run_command(
+      "{retune} --idle-timeout 0s -",
+      input: header_of(host(2), tick(9), 80),
+    ).stdout == csv_of(evicted + [record_of(host(1), tick(0), tick(4), "3,1500,idle")])
   })
 }
 
 test "shorter timeouts end no flow until a packet comes" with scenarios {
   with_two_files(() => {
     expect run_command("--state s a.bin").exit_code == 0
-    values = "--idle-timeout 0s --active-timeout {2 * tick_micros}us"
-    expect_no_records("--state s --retune {values}", "kept:    packets=3 bytes=1540 flows=2")
-    expect run_command("--state s {values} -", input: host_header(3, 3, 40)).stdout
-      == csv_of([host_line(2, 1, 1, "1,80,idle"), host_line(1, 0, 2, "2,1460,idle")])
+    values = "--idle-timeout 0s --active-timeout {tick(2) - tick(0)}"
+    expect_records("--state s --retune {values}", [], "kept:    packets=3 bytes=1540 flows=2")
+    expect run_command("--state s {values} -", input: header_of(host(3), tick(3), 40)).stdout
+      == csv_of([
+        record_of(host(2), tick(1), tick(1), "1,80,idle"),
+        record_of(host(1), tick(0), tick(2), "2,1460,idle"),
+      ])
   })
 }
 
@@ -1067,8 +1035,9 @@ test "an active timeout that a kept flow has already passed is refused" with sce
       "--retune --active-timeout {each(0s, 40s - 1us)} {each("", "a.bin", "--finish", "--table-size 1")}",
       "one of its flows is already so long that it needs at least --active-timeout 40s",
     )
-    expect_no_records(
+    expect_records(
       "--state s --retune --active-timeout 40s",
+      [],
       "kept:    packets=6 bytes=600 flows=3",
     )
   })
@@ -1091,7 +1060,7 @@ test "--retune makes no difference to a state that is missing, has no flows or h
 
 test "--retune with no state yet and no FILE saves an empty one" with scenarios {
   with_two_files(() => {
-    expect_no_records("--state s --retune", "kept:    packets=0 bytes=0 flows=0")
+    expect_records("--state s --retune", [], "kept:    packets=0 bytes=0 flows=0")
     expect read_file_bytes("s") is not none
   })
 }
