@@ -42,6 +42,11 @@ pub fn bad_header() -> List<u8> {
   bytes
 }
 
+// Three packets, of two flows.
+pub fn sample_file() -> List<u8> {
+  concat([header_of(host(1), 0s, 10), header_of(host(2), 1s, 20), header_of(host(1), 2s, 40)])
+}
+
 // The line that's expected for a record of an IPv4 flow. `counts` is its packets, bytes and reason.
 // This shares no code with the program's own lines, so that it can check them.
 pub fn record_of(key: FlowKey, first: Duration, last: Duration, counts: Str) -> Text {
