@@ -1,5 +1,6 @@
 // Changing the table size or the timeouts of a state, with `--retune`.
 import server/scenarios { CommandResult, read_file_bytes, run_command, write_file }
+import ./header
 import ./meter { Timeouts }
 import ./samples { csv_of, header_of, host, record_of, sample_flow, tick }
 import ./scenes { expect_records, expect_refusal, with_files, with_two_files }
@@ -226,5 +227,38 @@ test "--retune with no state yet and no FILE saves an empty one" with scenarios 
   with_two_files(() => {
     expect_records("--state s --retune", [], "kept:    packets=0 bytes=0 flows=0")
     expect read_file_bytes("s") is not none
+  })
+}
+
+test "a flow that a retune leaves in the table goes on to a stop" with scenarios {
+  a = concat([
+    header_of(host(1), tick(0), 60),
+    header_of(host(2), tick(1), 80),
+    header_of(host(3), tick(2), 40),
+    header_of(host(1), tick(4), 1400),
+  ])
+  zeros = List.filled(2 * header.size, u8(0))
+  bad = concat([header_of(host(1), tick(5), 40), zeros, header_of(host(2), tick(6), 80)])
+  c = header_of(host(4), tick(7), 60)
+  with_files([("a.bin", a), ("bad.bin", bad), ("c.bin", c)], () => {
+    expect_records("--state s a.bin", [], "kept:    packets=4 bytes=1580 flows=3")
+    expect_refusal(
+      "s",
+      "--retune --table-size 1 --active-timeout 262143us",
+      "one of its flows is already so long that it needs at least --active-timeout 262.144ms",
+    )
+    expect_records(
+      "--state s --retune --table-size 1",
+      [
+        record_of(host(2), tick(1), tick(1), "1,80,evicted"),
+        record_of(host(3), tick(2), tick(2), "1,40,evicted"),
+      ],
+      "kept:    packets=2 bytes=1460 flows=1",
+    )
+
+    stopped = run_command("--state s --table-size 1 bad.bin c.bin")
+    expect stopped.exit_code == 3
+    expect stopped.stdout == csv_of([record_of(host(1), tick(0), tick(5), "3,1500,end")])
+    expect stopped.stderr.ends_with("kept:    packets=1 bytes=60 flows=1\n")
   })
 }

@@ -78,3 +78,17 @@ test "a file that's given twice is counted twice, under each name as it was give
     expect outcome.stderr.contains("\nflowmeter: ./in: rejected the header at byte 50")
   })
 }
+
+test "an empty file still makes the reports name their files" with scenarios {
+  var too_wide = header_of(host(1), tick(1), 1400)
+  too_wide[19] = 1  // This is the byte before the source's IPv4 address.
+  probe = concat([header_of(host(1), tick(0), 60), too_wide, header_of(host(1), tick(2), 40)])
+  with_files([("empty.bin", []), ("probe.bin", probe)], () => {
+    outcome = run_command("empty.bin probe.bin")
+    expect outcome.exit_code == 1
+    expect outcome.stdout == csv_of([record_of(host(1), tick(0), tick(2), "2,100,end")])
+    expect outcome.stderr.starts_with(
+      "flowmeter: probe.bin: rejected the header at byte 50: it has an IPv4 address of more than 32 bits\n"
+    )
+  })
+}
