@@ -6,12 +6,15 @@ import file_changes
 import file_details
 import io
 import system
+import ./csv
+import ./flow { Flow }
 import ./flow_table { Capacity, Timeout }
 import ./header
 import ./meter { Meter, Record, Timeouts }
-import ./report { FileTotals, Totals }
+import ./outcome { FileOutcome, Outcome }
 import ./state { KeptFlow, Settings, State }
 import ./state_file { Problem, StateError, StateFile }
+import ./totals { Totals }
 
 const exit_rejected_headers: u8 = 1
 const exit_failed: u8 = 2
@@ -129,7 +132,7 @@ spec fn settings_of(flow_meter: Meter) -> Settings {
 // the records that the meter started with.
 //
 // It holds only the table in memory, so the files can be any size.
-fn meter_files(options: Options, take flow_meter: Meter, evicted: [Record]) -> Totals {
+fn meter_files(options: Options, take flow_meter: Meter, evicted: [Record]) -> Outcome {
   proved require flow_meter.packets == [] and flow_meter.records == evicted
   proved require has_no_end(evicted)
 
@@ -140,8 +143,8 @@ fn meter_files(options: Options, take flow_meter: Meter, evicted: [Record]) -> T
   // empty.
   claim never uses files except [files.read]
 
-  // It prints the column names and a line for each of `result.records`, and nothing else.
-  claim if succeeds { io.printed() == report.csv(result.records) }
+  // It prints the column names and a line for each of `result.totals.records`, and nothing else.
+  claim if succeeds { io.printed() == csv.output_of(result.totals.records) }
 
   // Each file is read once, in the order given, and counted up to its stop.
   claim if succeeds {
@@ -151,12 +154,12 @@ fn meter_files(options: Options, take flow_meter: Meter, evicted: [Record]) -> T
   // Each carried flow and each packet is in exactly one printed record or kept flow, and for each
   // key those add up to the same.
   claim if succeeds {
-    result.packets == result.files.flat_map(file => file.packets)
-      and meter.covers(result.written_or_kept(), carried, result.packets)
-      and meter.adds_up(result.written_or_kept(), carried, result.packets)
+    result.totals.packets == result.files.flat_map(file => file.packets)
+      and meter.covers(result.written_or_kept(), carried, result.totals.packets)
+      and meter.adds_up(result.written_or_kept(), carried, result.totals.packets)
   }
 
-  claim if succeeds { result.balances(carried) } by { result.agree(carried) }
+  claim if succeeds { result.balances(carried) } by { result.agrees(carried) }
 
   // Flows are kept only for a later run, and then none is written as `end` except at a stop.
   claim if succeeds {
@@ -164,7 +167,7 @@ fn meter_files(options: Options, take flow_meter: Meter, evicted: [Record]) -> T
   }
 
   claim if succeeds and options.state is not none and not options.finish {
-    result.files.any(file => file.stopped_at is not none) or has_no_end(result.records)
+    result.files.any(file => file.stopped_at is not none) or has_no_end(result.totals.records)
   }
 
   // The table never holds more flows than the user allowed.
@@ -174,7 +177,7 @@ fn meter_files(options: Options, take flow_meter: Meter, evicted: [Record]) -> T
   claim if succeeds { has_ended_the_right_flows() }
 
   // No record that is written spans longer than the user's active timeout.
-  claim before report.record_line(record) {
+  claim before csv.record_line(record) {
     meter.lasts_at_most(record.flow, settings.timeouts.active)
   }
 
@@ -202,12 +205,10 @@ fn meter_files(options: Options, take flow_meter: Meter, evicted: [Record]) -> T
     after Stdout.write returned _ { Stdout.flush returned :done }
   }
 
-  var totals = Totals.new()
+  var totals = Totals.new(), files = List<FileOutcome>()
   for at, file in options.files {
-    invariant settings_of(flow_meter) == settings
-      and flow_meter.carried == carried
-      and totals.kept == []
-    invariant totals.files.size == at and has_metered(totals.files, options)
+    invariant settings_of(flow_meter) == settings and flow_meter.carried == carried
+    invariant files.size == at and has_metered(files, options)
     invariant if flow_meter.flows.has_oldest_first() { has_ended_the_right_flows() }
     invariant totals.packets == flow_meter.packets
     invariant if at == 0 {
@@ -216,10 +217,9 @@ fn meter_files(options: Options, take flow_meter: Meter, evicted: [Record]) -> T
       totals.records == flow_meter.records
     }
 
-    invariant io.printed() == if at == 0 { [] } else { report.csv(totals.records) }
+    invariant io.printed() == if at == 0 { [] } else { csv.output_of(totals.records) }
     invariant if has_just_stopped() { flow_meter.flows.flows().size == 0 }
-    invariant totals.files.any(earlier => earlier.stopped_at is not none)
-      or has_no_end(totals.records)
+    invariant files.any(earlier => earlier.stopped_at is not none) or has_no_end(totals.records)
     invariant has_fit_in(settings.table_size)
 
     var input = io.reader_or_stdin(file.path())
@@ -227,19 +227,20 @@ fn meter_files(options: Options, take flow_meter: Meter, evicted: [Record]) -> T
     prefix = if options.files.size > 1 { "flowmeter: {file.text()}" } else { "flowmeter" }
     metered = meter_input(edit input, prefix, options, edit flow_meter, edit totals)
     if metered.stopped_at is not none { write_records(flow_meter.flush(), edit totals) }
-    totals.files.push(metered)
+    files.push(metered)
   }
 
   if options.files.is_empty() { start_output(evicted, edit totals) }
   open = flow_meter.flush()
+  var kept = List<Flow>()
   if options.state is none or options.finish {
     write_records(open, edit totals)
   } else {
-    totals.kept = open.map(record => record.flow)
+    kept = open.map(record => record.flow)
   }
 
   flush_output()
-  totals
+  Outcome { totals, files, kept }
 }
 
 // Meters one file, to its end or until two headers in a row are rejected. That's the sign that
@@ -251,14 +252,13 @@ fn meter_input(
   options: Options,
   edit flow_meter: Meter,
   edit totals: Totals,
-) -> FileTotals {
+) -> FileOutcome {
   proved require input.position() == 0 and input.end == system.no_limit
   proved require totals.packets == flow_meter.packets and totals.records == flow_meter.records
 
   spec settings = settings_of(old flow_meter)
 
   claim settings_of(flow_meter) == settings and flow_meter.carried == old flow_meter.carried
-  claim totals.files == old totals.files and totals.kept == old totals.kept
   claim has_fit_in(settings.table_size)
   claim if has_no_end(old totals.records) { has_no_end(totals.records) }
 
@@ -306,7 +306,7 @@ fn meter_input(
 
   claim if succeeds { has_never_failed() }
 
-  var metered = FileTotals { name: input.name }
+  var metered = FileOutcome { name: input.name }
   var just_rejected: Int? = none  // The offset of the previous header, if it was rejected.
   while input.fill(header.size) > 0 {
     invariant settings_of(flow_meter) == settings and flow_meter.carried == old flow_meter.carried
@@ -354,8 +354,8 @@ fn meter_input(
   metered
 }
 
-// True if these are the totals of the first few files of the command line.
-spec fn has_metered(files: [FileTotals], options: Options) -> Bool {
+// True if these are the outcomes of the first few files of the command line.
+spec fn has_metered(files: [FileOutcome], options: Options) -> Bool {
   files.size <= options.files.size and every at in 0..files.size {
     (if options.files[at].path() is some(path) { files[at].name == path.display() })
       and is_right_for_file(files[at], options)
@@ -363,7 +363,7 @@ spec fn has_metered(files: [FileTotals], options: Options) -> Bool {
 }
 
 // True if `metered` has the right stop for its file, and counts each header up to there.
-spec fn is_right_for_file(metered: FileTotals, options: Options) -> Bool {
+spec fn is_right_for_file(metered: FileOutcome, options: Options) -> Bool {
   every file: List<u8> {
     if io.holds(metered.name, file) {
       is_right_stop(file, metered.stopped_at, options)
@@ -388,7 +388,7 @@ spec fn has_never_failed() -> Bool { io.Reader.fill never failed and flush_outpu
 
 // True if the output so far is what the CSV of `now` has beyond that of `before`.
 spec fn has_printed(before: [Record], now: [Record]) -> Bool {
-  io.printed() is some(lines) and report.csv(now) == report.csv(before) + lines
+  io.printed() is some(lines) and csv.output_of(now) == csv.output_of(before) + lines
 }
 
 // True if the table's order was right after each packet so far. `Meter.count` says more about what
@@ -434,20 +434,20 @@ spec fn up_to_stop(file: [u8], stop: Int?) -> [u8] {
 }
 
 fn start_output(evicted: [Record], edit totals: Totals) {
-  claim io.printed() == report.csv(evicted)
+  claim io.printed() == csv.output_of(evicted)
   claim totals.records == old totals.records + evicted and totals.packets == old totals.packets
 
-  Stdout.write(report.column_names)
+  Stdout.write(csv.column_names)
   write_records(evicted, edit totals)
 }
 
 // This calls `Stdout.write` itself, since a claim can't see what's printed through a callback.
 fn write_records(records: [Record], edit totals: Totals) {
-  claim io.printed() == records.flat_map(record => report.line_of(record))
+  claim io.printed() == records.flat_map(record => csv.line_of(record))
   claim totals.records == old totals.records + records and totals.packets == old totals.packets
 
   for record in records {
-    Stdout.write(report.record_line(record))
+    Stdout.write(csv.record_line(record))
     totals.add_record(record)
   }
 }
@@ -489,7 +489,7 @@ fn print_totals(summary: Str) {
   if Stderr.write("{summary}\n") is :failed(_) { fail TotalsLost {} }
 }
 
-fn run(options: Options) -> Totals {
+fn run(options: Options) -> Outcome {
   if options.state is some(name) {
     return run_with_state(options, name) catch Problem(problem) {
       fail StateError { name: name.text(), problem }
@@ -497,12 +497,12 @@ fn run(options: Options) -> Totals {
   }
 
   settings = options.settings(defaults)
-  totals = meter_files(options, Meter.new(settings.table_size, settings.timeouts), evicted: [])
-  print_totals(totals.summary())
-  totals
+  outcome = meter_files(options, Meter.new(settings.table_size, settings.timeouts), evicted: [])
+  print_totals(outcome.summary())
+  outcome
 }
 
-fn run_with_state(options: Options, name: cli.File) -> Totals {
+fn run_with_state(options: Options, name: cli.File) -> Outcome {
   // It starts with the flows of the state, and saves just those that are still open, in their
   // order.
   claim before meter_files(_, resumed, _) {
@@ -527,7 +527,7 @@ fn run_with_state(options: Options, name: cli.File) -> Totals {
   }
 
   // The `carried` line counts the flows that the meter started with.
-  claim before Totals.summary_with_state(shown, shown_as_carried) {
+  claim before Outcome.summary_with_state(shown, shown_as_carried) {
     shown.balances(shown_as_carried)
   }
 
@@ -546,28 +546,28 @@ fn run_with_state(options: Options, name: cli.File) -> Totals {
   carried = previous.flows.map(kept => kept.flow())
   (flow_meter, evicted) =
     Meter.resume(settings.table_size, settings.timeouts, carried) else fail Problem.damaged
-  totals = meter_files(options, flow_meter, evicted)
+  outcome = meter_files(options, flow_meter, evicted)
 
   // A run whose totals are lost has failed, so they're printed before the state is replaced.
-  next = State { settings, flows: totals.kept.map(flow => KeptFlow.of(flow)) }
-  file.save(next, () => print_totals(totals.summary_with_state(carried)))
-  totals
+  next = State { settings, flows: outcome.kept.map(flow => KeptFlow.of(flow)) }
+  file.save(next, () => print_totals(outcome.summary_with_state(carried)))
+  outcome
 }
 
 fn main() -> u8 {
   // Only a run that has metered all its files prints totals.
-  claim before Totals.summary(shown) {
-    last meter_files returned totals and identical(shown, totals)
+  claim before Outcome.summary(shown) {
+    last meter_files returned outcome and identical(shown, outcome)
   }
 
   // Once they're written and any state is saved, its exit code says whether any file was stopped,
   // or else whether any header was rejected.
-  claim every meter_files returned totals {
+  claim every meter_files returned outcome {
     if print_totals returned _ and StateFile.save never failed {
-      if totals.files.any(file => file.stopped_at is not none) {
+      if outcome.files.any(file => file.stopped_at is not none) {
         result == 3
       } else {
-        result == if totals.files.any(file => file.rejected_headers > 0) { 1 } else { 0 }
+        result == if outcome.files.any(file => file.rejected_headers > 0) { 1 } else { 0 }
       }
     } else {
       result == 2
@@ -586,7 +586,7 @@ fn main() -> u8 {
   }
 
   options = cli.read<Options>("flowmeter") catch e { return cli.report(e) }
-  totals = run(options) catch e {
+  outcome = run(options) catch e {
     match e {
       io.Error(failure) => return io.report(exit_failed, "flowmeter: {failure}")
       StateError(failure) => io.print_error("flowmeter: {failure.message()}")
@@ -596,6 +596,6 @@ fn main() -> u8 {
     return exit_failed
   }
 
-  if totals.files.any(file => file.stopped_at is not none) { return exit_stopped }
-  if totals.files.any(file => file.rejected_headers > 0) { exit_rejected_headers } else { 0 }
+  if outcome.files.any(file => file.stopped_at is not none) { return exit_stopped }
+  if outcome.files.any(file => file.rejected_headers > 0) { exit_rejected_headers } else { 0 }
 }

@@ -3,7 +3,7 @@
 import u128 { U128 }
 import ./flow { Flow }
 import ./header { FlowKey, Header }
-import ./report
+import ./csv
 
 // The key of TCP from 10.0.0.`number`, port 30000, to 10.0.0.9, port 80.
 pub fn host(number: u8) -> FlowKey {
@@ -56,7 +56,7 @@ pub fn record_of(key: FlowKey, first: Duration, last: Duration, counts: Str) -> 
 }
 
 // All the output of a run that writes these records.
-pub fn csv_of(records: [Text]) -> Text { report.column_names + records.join("") }
+pub fn csv_of(records: [Text]) -> Text { csv.column_names + records.join("") }
 
 fn dotted(address: U128) -> Text { u32(address.low).be_bytes().map(byte => "{byte}").join(".") }
 

@@ -1,5 +1,5 @@
 import ./flow { Flow }
-import ./header { FlowKey }
+import ./header { FlowKey, Header }
 import ./samples { host, sample_packet }
 
 test "a record is one line of CSV" {
@@ -25,21 +25,4 @@ test "a printed address gives back the bytes that the header had" (packet: Heade
   padding = if bytes[44] == 4 { 12 } else { 0 }
   expect addr.parse(fields[2])?.bytes() == bytes[8 + padding..24]
   expect addr.parse(fields[4])?.bytes() == bytes[24 + padding..40]
-}
-
-test "the totals count the file and the records separately" {
-  files = [
-    FileTotals { name: "a", rejected_headers: 3 },
-    FileTotals { name: "b", rejected_headers: 1 },
-  ]
-  var totals = Totals { files }
-  packet = sample_packet(host(1), 0s, 60)
-  totals.add_packet(packet)
-  totals.add_record(Record { flow: Flow.of(packet, seen: 0).plus(packet, seen: 1), reason: :end })
-  totals.add_record(Record { flow: Flow.of(packet, seen: 0), reason: :end })
-  expect totals.summary() == """
-    file:    packets=1 bytes=60 rejected=4
-    records: packets=3 bytes=180 count=2
-    reasons: idle=0 active=0 evicted=0 end=2
-    """
 }

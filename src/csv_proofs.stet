@@ -1,5 +1,5 @@
 // Why a record's line reads back.
-part of report
+part of csv
 
 proof fn time_reads_back(moment: Time) {
   claim reads_as_time(time_field(moment), moment)

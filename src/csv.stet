@@ -1,18 +1,17 @@
-// What the user sees: a line of CSV for each record, and the totals.
-part report_proofs
+// The records as CSV: a line of column names, and then a line for each record.
+part csv_proofs
 
 import addr { Addr }
 import time { Timestamp }
 import u128 { U128 }
-import ./flow { Flow }
-import ./header { Header, IpVersion, Time }
-import ./meter { Reason, Record }
+import ./header { IpVersion, Time }
+import ./meter { Record }
 
 pub const column_names =
   "first,last,source,source_port,destination,destination_port,protocol,packets,bytes,reason\n"
 
 // All of the output of a run that has these records.
-pub spec fn csv(records: [Record]) -> [u8] {
+pub spec fn output_of(records: [Record]) -> [u8] {
   column_names.bytes + records.flat_map(record => line_of(record))
 }
 
@@ -126,113 +125,4 @@ pub proof fn prints_the_same_addresses(bytes: [u8], record: Record) {
 
 spec fn reads_as_address(field: [u8], bytes: [u8]) -> Bool {
   addr.parse_spec(field) is some(address) and addr.bytes_of(address) == bytes
-}
-
-pub data Traffic { packets: Int = 0, bytes: i128 = 0 }
-
-pub fn Traffic.of(flows: [Flow]) -> Traffic {
-  claim result.packets == flows.sum(flow => flow.packets)
-  claim result.bytes == flows.sum(flow => flow.bytes)
-
-  Traffic { packets: flows.sum(flow => flow.packets), bytes: flows.sum(flow => flow.bytes) }
-}
-
-// What was read from one file. If two rejected headers in a row stopped it, `stopped_at` is the
-// offset of the first.
-pub data FileTotals {
-  name: Text,
-  rejected_headers: Int = 0,
-  stopped_at: Int? = none,
-  packets: ProofOnly<List<Header>> = proof_only([]),
-}
-
-// True if it counts each header of `file`, as a packet or as rejected.
-pub spec fn FileTotals.describes(self, file: [u8]) -> Bool {
-  @packets == header.packets_in(file)
-    and @rejected_headers == file.size.ceil_div(header.size) - @packets.size
-}
-
-// `in_file` is added up from the headers and `in_records` from the records, so that a user can see
-// that they agree. `packets` and `records` are all that has been added to them. `kept` is the
-// flows that were left open for the next run, the least recently seen first.
-pub type Totals {
-  pub readonly in_file: Traffic = Traffic {},
-  pub readonly in_records: Traffic = Traffic {},
-  records_by_reason: Map<Reason, Int> = Map(),
-  pub files: List<FileTotals> = [],
-  pub kept: List<Flow> = [],
-  pub readonly packets: ProofOnly<List<Header>> = proof_only([]),
-  pub readonly records: ProofOnly<List<Record>> = proof_only([]),
-}
-  claim @in_file.packets == @packets.size
-  claim @in_file.bytes == @packets.sum(packet => packet.length)
-  claim @in_records.packets == meter.total(@records, :packets(none))
-  claim @in_records.bytes == meter.total(@records, :bytes(none))
-
-// The records of the run, and those that the kept flows would have if they ended now.
-pub spec fn Totals.written_or_kept(self) -> [Record] {
-  @records + @kept.map(flow => Record { flow, reason: :end })
-}
-
-// True if `carried` plus `file` equals `records` plus `kept`, in packets and in bytes.
-pub spec fn Totals.balances(self, carried: [Flow]) -> Bool {
-  carried.sum(flow => flow.packets) + @in_file.packets
-      == @in_records.packets + @kept.sum(flow => flow.packets)
-    and carried.sum(flow => flow.bytes) + @in_file.bytes
-      == @in_records.bytes + @kept.sum(flow => flow.bytes)
-}
-
-pub proof fn Totals.agree(self, carried: [Flow]) {
-  require meter.adds_up(@written_or_kept(), carried, @packets)
-
-  claim @balances(carried)
-}
-
-pub fn Totals.new() -> Totals {
-  claim result.packets == [] and result.records == [] and result.files.is_empty()
-  claim result.kept == []
-
-  Totals {}
-}
-
-pub fn Totals.add_packet(edit self, packet: Header) {
-  claim @packets == old @packets + [packet] and @records == old @records
-
-  @in_file.packets += 1
-  @in_file.bytes += packet.length
-  @packets = proof_only(@packets + [packet])
-}
-
-pub fn Totals.add_record(edit self, record: Record) {
-  claim @records == old @records + [record] and @packets == old @packets
-
-  @in_records.packets += record.flow.packets
-  @in_records.bytes += record.flow.bytes
-  @records_by_reason.increment(record.reason)
-  @records = proof_only(@records + [record])
-}
-
-pub fn Totals.summary(self) -> Text {
-  by_reason = Reason.all.map(reason => "{reason.name}={@records_by_reason.get(reason) else 0}")
-  records = @records_by_reason.values().sum()
-  rejected = @files.sum(file => file.rejected_headers)
-  """
-    file:    packets={@in_file.packets} bytes={@in_file.bytes} rejected={rejected}
-    records: packets={@in_records.packets} bytes={@in_records.bytes} count={records}
-    reasons: {by_reason.join(" ")}
-    """
-}
-
-// The summary of a run that has a state, and started with the flows in `carried`.
-pub fn Totals.summary_with_state(self, carried: [Flow]) -> Text {
-  """
-    {@summary()}
-    carried: {describe_flows(carried)}
-    kept:    {describe_flows(@kept)}
-    """
-}
-
-fn describe_flows(flows: [Flow]) -> Text {
-  traffic = Traffic.of(flows)
-  "packets={traffic.packets} bytes={traffic.bytes} flows={flows.size}"
 }
