@@ -10,9 +10,10 @@ import ./csv
 import ./flow { Flow }
 import ./flow_table { Capacity, Timeout }
 import ./header
-import ./meter { Meter, Record, Timeouts }
+import ./meter { Meter, Record }
 import ./outcome { FileOutcome, Outcome }
-import ./state { KeptFlow, Settings, State }
+import ./settings { Settings, Timeouts }
+import ./state { KeptFlow, State }
 import ./state_file { Problem, StateError, StateFile }
 import ./totals { Totals }
 
@@ -98,14 +99,14 @@ claim before meter_files(_, _, _) { meter_files never called }
 // Every packet goes to a meter that has the table size and the timeouts that the user asked for.
 claim before Meter.count(counting, _) {
   last cli.read<Options>(_, _, _, _, _) returned options
-    and is_asked_for(settings_of(counting), options)
+    and is_asked_for(counting.settings, options)
 }
 
 // Only the command line can choose the files, turn off the stop or change a value.
 claim before meter_files(used, flow_meter, _) {
   last cli.read<Options>(_, _, _, _, _) returned options
     and identical(used, options)
-    and is_asked_for(settings_of(flow_meter), options)
+    and is_asked_for(flow_meter.settings, options)
 }
 
 // Only the command line can change a value: from what the state had if the run retunes one, and
@@ -124,10 +125,6 @@ spec fn changes_just_the_given(before: Settings, now: Settings, options: Options
     and now.timeouts.active == (options.active_timeout else before.timeouts.active)
 }
 
-spec fn settings_of(flow_meter: Meter) -> Settings {
-  Settings { table_size: flow_meter.flows.capacity, timeouts: flow_meter.timeouts }
-}
-
 // Meters each file in its turn, and then writes or keeps the flows that are left. `evicted` is
 // the records that the meter started with.
 //
@@ -137,7 +134,7 @@ fn meter_files(options: Options, take flow_meter: Meter, evicted: [Record]) -> O
   proved require has_no_end(evicted)
 
   spec carried = (old flow_meter).carried
-  spec settings = settings_of(old flow_meter)
+  spec settings = (old flow_meter).settings
 
   // Nothing writes to the input. That would make `io.holds` false, and the claims that use it
   // empty.
@@ -207,7 +204,7 @@ fn meter_files(options: Options, take flow_meter: Meter, evicted: [Record]) -> O
 
   var totals = Totals.new(), files = List<FileOutcome>()
   for at, file in options.files {
-    invariant settings_of(flow_meter) == settings and flow_meter.carried == carried
+    invariant flow_meter.settings == settings and flow_meter.carried == carried
     invariant files.size == at and has_metered(files, options)
     invariant if flow_meter.flows.has_oldest_first() { has_ended_the_right_flows() }
     invariant totals.packets == flow_meter.packets
@@ -256,9 +253,9 @@ fn meter_input(
   proved require input.position() == 0 and input.end == system.no_limit
   proved require totals.packets == flow_meter.packets and totals.records == flow_meter.records
 
-  spec settings = settings_of(old flow_meter)
+  spec settings = (old flow_meter).settings
 
-  claim settings_of(flow_meter) == settings and flow_meter.carried == old flow_meter.carried
+  claim flow_meter.settings == settings and flow_meter.carried == old flow_meter.carried
   claim has_fit_in(settings.table_size)
   claim if has_no_end(old totals.records) { has_no_end(totals.records) }
 
@@ -309,7 +306,7 @@ fn meter_input(
   var metered = FileOutcome { name: input.name }
   var just_rejected: Int? = none  // The offset of the previous header, if it was rejected.
   while input.fill(header.size) > 0 {
-    invariant settings_of(flow_meter) == settings and flow_meter.carried == old flow_meter.carried
+    invariant flow_meter.settings == settings and flow_meter.carried == old flow_meter.carried
     invariant input.name == old input.name == metered.name and input.end == system.no_limit
     invariant every file: List<u8> {
       if io.holds(input.name, file) {
@@ -497,7 +494,7 @@ fn run(options: Options) -> Outcome {
   }
 
   settings = options.settings(defaults)
-  outcome = meter_files(options, Meter.new(settings.table_size, settings.timeouts), evicted: [])
+  outcome = meter_files(options, Meter.new(settings), evicted: [])
   print_totals(outcome.summary())
   outcome
 }
@@ -509,7 +506,7 @@ fn run_with_state(options: Options, name: cli.File) -> Outcome {
     last StateFile.load returned loaded
       and if loaded is some(saved) {
         resumed.carried == saved.flows.map(kept => kept.flow())
-          and (options.retune or saved.flows.is_empty() or saved.settings == settings_of(resumed))
+          and (options.retune or saved.flows.is_empty() or saved.settings == resumed.settings)
       } else {
         resumed.carried == []
       }
@@ -544,8 +541,7 @@ fn run_with_state(options: Options, name: cli.File) -> Outcome {
   settings = options.settings(if options.retune { previous.settings } else { defaults })
   state_file.check_usable(previous, settings, options.retune)
   carried = previous.flows.map(kept => kept.flow())
-  (flow_meter, evicted) =
-    Meter.resume(settings.table_size, settings.timeouts, carried) else fail Problem.damaged
+  (flow_meter, evicted) = Meter.resume(settings, carried) else fail Problem.damaged
   outcome = meter_files(options, flow_meter, evicted)
 
   // A run whose totals are lost has failed, so they're printed before the state is replaced.

@@ -2,20 +2,19 @@
 part meter_terms, meter_proofs
 
 import ./flow { Flow, Measure, accounts_for }
-import ./flow_table { Capacity, FlowTable, Timeout }
+import ./flow_table { FlowTable }
 import ./header { FlowKey, Header, Time }
+import ./settings { Settings, Timeouts }
 
 // Why a flow's record was written.
 pub type Reason = idle | active | evicted | end
 
 pub data Record { flow: Flow, reason: Reason }
 
-pub data Timeouts { idle: Timeout, active: Timeout }
-
 // `carried` is the flows that it started with, `packets` all that it has been given since, and
 // `records` all that it has returned. `sightings` is the order in which it has seen the keys.
 pub type Meter {
-  pub readonly timeouts: Timeouts,
+  pub readonly settings: Settings,
   pub readonly flows: FlowTable,
   sighting_count: Int = 0,
   sightings: ProofOnly<List<Header>> = proof_only([]),
@@ -23,11 +22,11 @@ pub type Meter {
   pub readonly packets: ProofOnly<List<Header>> = proof_only([]),
   pub readonly records: ProofOnly<List<Record>> = proof_only([]),
 }
-  claim @flows.idle_timeout == @timeouts.idle
+  claim @flows.capacity == @settings.table_size and @flows.idle_timeout == @settings.timeouts.idle
 
   // Nothing spans longer than the active timeout.
-  claim every flow in @flows.flows() { lasts_at_most(flow, @timeouts.active) }
-  claim every record in @records { lasts_at_most(record.flow, @timeouts.active) }
+  claim every flow in @flows.flows() { lasts_at_most(flow, @settings.timeouts.active) }
+  claim every record in @records { lasts_at_most(record.flow, @settings.timeouts.active) }
 
   // A flow's `seen` is the position of its key's last sighting. Each carried flow counts as one,
   // and they come before the packets.
@@ -42,44 +41,38 @@ pub type Meter {
   claim keeps_accounts(@records, @flows, @carried, @packets)
   claim keeps_totals(@records, @flows, @carried, @packets)
 
-pub fn Meter.new(table_size: Capacity, timeouts: Timeouts) -> Meter {
-  claim result.flows.capacity == table_size and result.flows.flows().size == 0
-  claim result.timeouts == timeouts and result.packets == [] and result.records == []
-  claim result.carried == []
+pub fn Meter.new(settings: Settings) -> Meter {
+  claim result.settings == settings and result.flows.flows().size == 0
+  claim result.carried == [] and result.packets == [] and result.records == []
 
-  Meter { timeouts, flows: FlowTable.new(table_size, timeouts.idle) }
+  Meter { settings, flows: FlowTable.new(settings.table_size, settings.timeouts.idle) }
 }
 
 // Starts with the flows that another meter had open, the least recently seen first. If there are
 // more than the table holds, the first few are evicted, and their records come with the meter.
 // Returns none if two have the same key, or one spans longer than the active timeout.
-pub fn Meter.resume(
-  table_size: Capacity,
-  timeouts: Timeouts,
-  carried: [Flow],
-) -> (Meter, List<Record>)? {
+pub fn Meter.resume(settings: Settings, carried: [Flow]) -> (Meter, List<Record>)? {
   claim if result is some((meter, evicted)) {
-    meter.flows.capacity == table_size
-      and meter.timeouts == timeouts
+    meter.settings == settings
       and meter.carried == carried
       and meter.packets == []
       and meter.records == evicted
-      and evicts_the_excess(evicted, carried, table_size)
+      and evicts_the_excess(evicted, carried, settings.table_size)
   }
 
   // It never refuses flows for their number.
   claim if result is none {
     any at in 0..carried.size {
-      not lasts_at_most(carried[at], timeouts.active)
+      not lasts_at_most(carried[at], settings.timeouts.active)
         or any earlier in carried[..at] { earlier.key == carried[at].key }
     }
   }
 
-  var meter = Meter.new(table_size, timeouts)
+  var meter = Meter.new(settings)
   var evicted = List<Record>(), evicted_keys = Set<FlowKey>()
   for at, flow in carried {
     invariant meter.carried == carried[..at] and meter.records == evicted
-    invariant evicted.size == min(at, max(carried.size - table_size, 0))
+    invariant evicted.size == min(at, max(carried.size - settings.table_size, 0))
     invariant meter.flows.flows().size == at - evicted.size
     invariant every index in 0..evicted.size {
       evicted[index].flow == carried[index] and evicted[index].reason == :evicted
@@ -88,8 +81,8 @@ pub fn Meter.resume(
     invariant every key: FlowKey { evicted_keys.has(key) == (flows_of(evicted, key) != []) }
 
     if meter.flows.get(flow.key) is not none or evicted_keys.has(flow.key) { return none }
-    if flow.last - flow.first > timeouts.active { return none }
-    if at < carried.size - table_size {
+    if flow.last - flow.first > settings.timeouts.active { return none }
+    if at < carried.size - settings.table_size {
       evicted.push(meter.turn_away(flow))
       evicted_keys.add(flow.key)
     } else {
@@ -104,7 +97,7 @@ fn Meter.carry(edit self, flow: Flow) {
   proved require @can_start_with(flow) and @flows.flows().size < @flows.capacity
 
   claim @carried == old @carried + [flow] and @packets == [] and @records == old @records
-  claim @flows.capacity == old @flows.capacity and @timeouts == old @timeouts
+  claim @settings == old @settings
   claim @flows.flows().size == (old @flows).flows().size + 1
 
   @flows.add(Flow { ..flow, seen: @sighting_count })
@@ -119,7 +112,7 @@ fn Meter.turn_away(edit self, flow: Flow) -> Record {
 
   claim result == Record { flow, reason: :evicted } and @records == old @records + [result]
   claim @carried == old @carried + [flow] and @packets == []
-  claim identical(@flows, old @flows) and @timeouts == old @timeouts
+  claim identical(@flows, old @flows) and @settings == old @settings
 
   record = Record { flow, reason: :evicted }
   @sighting_count += 1
@@ -140,18 +133,18 @@ pub fn Meter.count(edit self, packet: Header) -> List<Record> {
       == (old @flows).total(measure) + measure.of(packet.key, 1, packet.length)
   }
 
-  claim @flows.capacity == old @flows.capacity and @timeouts == old @timeouts
-  claim every record in result { lasts_at_most(record.flow, @timeouts.active) }
-  claim every record in result { has_cause(record, packet, @timeouts, @flows) }
+  claim @settings == old @settings
+  claim every record in result { lasts_at_most(record.flow, @settings.timeouts.active) }
+  claim every record in result { has_cause(record, packet, @settings.timeouts, @flows) }
 
   // A packet never joins a flow that it's more than the idle timeout away from. A flow that ends
   // while it's idle ends for that reason, whatever others there are.
   claim every flow in (old @flows).flows_of(packet.key) {
-    if is_idle_for(flow, packet, @timeouts) { flows_of(result, packet.key) == [flow] }
+    if is_idle_for(flow, packet, @settings.timeouts) { flows_of(result, packet.key) == [flow] }
   }
 
   claim every record in result {
-    if is_idle_for(record.flow, packet, @timeouts) { record.reason == :idle }
+    if is_idle_for(record.flow, packet, @settings.timeouts) { record.reason == :idle }
   }
 
   // A flow is evicted only for a new key, when the table is full and nothing else has left it.
@@ -172,8 +165,8 @@ pub fn Meter.count(edit self, packet: Header) -> List<Record> {
   // Even with late packets, an idle flow is written now unless a less recently seen one is live.
   claim every key: FlowKey {
     every flow in (old @flows).flows_of(key) {
-      if @flows.has_oldest_first() and is_idle(flow, packet.time, @timeouts) {
-        flows_of(result, key) == [flow] or waits(flow, old @flows, packet.time, @timeouts)
+      if @flows.has_oldest_first() and is_idle(flow, packet.time, @settings.timeouts) {
+        flows_of(result, key) == [flow] or waits(flow, old @flows, packet.time, @settings.timeouts)
       }
     }
   }
@@ -183,11 +176,11 @@ pub fn Meter.count(edit self, packet: Header) -> List<Record> {
     flow.key == packet.key and flow.first <= packet.time <= flow.last
   }
 
-  var records = end_idle_flows(edit @flows, @timeouts, packet.time)
-  proof idle_flows_are_gone(@flows, @sightings, packet, @timeouts)
-  proof idle_flows_wait(records, @flows, old @flows, @sightings, packet.time, @timeouts)
+  var records = end_idle_flows(edit @flows, @settings.timeouts, packet.time)
+  proof idle_flows_are_gone(@flows, @sightings, packet, @settings.timeouts)
+  proof idle_flows_wait(records, @flows, old @flows, @sightings, packet.time, @settings.timeouts)
   if @flows.get(packet.key) is some(open) {
-    if @timeouts.reason_to_split(open, packet.time) is some(reason) {
+    if reason_to_split(open, packet.time, @settings.timeouts) is some(reason) {
       records.push(Record { flow: open, reason })
       @flows.update(open, Flow.of(packet, @sighting_count))
     } else {
@@ -209,9 +202,9 @@ pub fn Meter.count(edit self, packet: Header) -> List<Record> {
 
 // Says why a packet at this time can't join the open flow that has its key, or none if it can.
 // The packet may be earlier than the flow, so both timeouts are measured in both directions.
-fn Timeouts.reason_to_split(self, flow: Flow, time: Time) -> Reason? {
-  if time - flow.last > @idle or flow.first - time > @idle { return :idle }
-  if max(flow.last, time) - min(flow.first, time) > @active { return :active }
+fn reason_to_split(flow: Flow, time: Time, timeouts: Timeouts) -> Reason? {
+  if time - flow.last > timeouts.idle or flow.first - time > timeouts.idle { return :idle }
+  if max(flow.last, time) - min(flow.first, time) > timeouts.active { return :active }
   none
 }
 
@@ -251,9 +244,9 @@ fn end_idle_flows(edit flows: FlowTable, timeouts: Timeouts, now: Time) -> List<
 // Ends all the flows that are left, starting with the least recently seen.
 pub fn Meter.flush(edit self) -> List<Record> {
   claim every measure: Measure { total(result, measure) == (old @flows).total(measure) }
-  claim every record in result { lasts_at_most(record.flow, @timeouts.active) }
+  claim every record in result { lasts_at_most(record.flow, @settings.timeouts.active) }
   claim every record in result { record.reason == :end }
-  claim @flows.flows().size == 0 and @timeouts == old @timeouts
+  claim @flows.flows().size == 0 and @settings == old @settings
   claim result.size == (old @flows).flows().size
   claim @carried == old @carried and @packets == old @packets and @records == old @records + result
   claim covers(@records, @carried, @packets) and adds_up(@records, @carried, @packets)

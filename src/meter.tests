@@ -1,3 +1,4 @@
+import ./flow_table { Capacity }
 import ./samples { host, sample_flow, sample_packet }
 
 // Meters packets that are given as the number of a host and a time. Each record comes back as its
@@ -10,7 +11,7 @@ fn summarize(take meter: Meter, packets: [(u8, Duration)]) -> List<(u8, Int, Rea
 }
 
 fn with_slots(table_size: Capacity) -> Meter {
-  Meter.new(table_size, Timeouts { idle: 10s, active: 25s })
+  Meter.new(Settings { table_size, timeouts: Timeouts { idle: 10s, active: 25s } })
 }
 
 test "no packets make no records" { expect summarize(with_slots(1), []) == [] }
@@ -130,12 +131,13 @@ test "packets with later times don't change the records of the traffic that foll
 }
 
 test "with timeouts of zero, only packets with the same time share a record" {
-  meter = Meter.new(9, Timeouts { idle: each(0s, 1h), active: 0s })
+  meter =
+    Meter.new(Settings { table_size: 9, timeouts: Timeouts { idle: each(0s, 1h), active: 0s } })
   expect summarize(meter, [(1, 1s), (1, 1s), (1, 1s + 1us)]).map(record => record.1) == [2, 1]
 }
 
 fn resumed(table_size: Capacity, carried: [Flow]) -> (Meter, List<Record>)? {
-  Meter.resume(table_size, Timeouts { idle: 10s, active: 25s }, carried)
+  Meter.resume(with_slots(table_size).settings, carried)
 }
 
 test "carried flows keep their slots, their order and their first times" {

@@ -86,7 +86,7 @@ spec fn Meter.can_start_with(self, flow: Flow) -> Bool {
     and flows_of(@records, flow.key) == []
     and @flows.flows_of(flow.key) == []
     and not @flows.has(flow.key)
-    and lasts_at_most(flow, @timeouts.active)
+    and lasts_at_most(flow, @settings.timeouts.active)
 }
 
 // ## When a flow ends
@@ -161,7 +161,7 @@ spec fn is_in_order_of_time(packets: [Header]) -> Bool {
 // True if no flow in the table is idle at the time of `packet`, unless time has gone backward.
 pub spec fn Meter.holds_no_idle_flow(self, packet: Header) -> Bool {
   if is_in_order_of_time(@sightings) {
-    every flow in @flows.flows() { not is_idle(flow, packet.time, @timeouts) }
+    every flow in @flows.flows() { not is_idle(flow, packet.time, @settings.timeouts) }
   }
 }
 

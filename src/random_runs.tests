@@ -1,13 +1,13 @@
 // Generated packets, whose records are compared with those of a slow meter or of a single run.
 import random
 import server/scenarios { read_file_bytes, run_command, write_file }
-import ./meter { Timeouts }
 import ./samples { bad_header, csv_of, header_of, host }
 import ./scenes { expect_refusal, with_file }
+import ./settings { Settings, Timeouts }
 import ./slow_meter {
   Sent, earliest, latest, model_line, model_lines, model_lines_in_any_order, model_run,
 }
-import ./state { Settings }
+import ./state
 
 type FewHosts = u8 where it < 4
 type FewSeconds = Int where 0 <= it <= 6

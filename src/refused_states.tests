@@ -3,10 +3,10 @@ import server/scenarios {
   check_concurrent, read_file_bytes, run_command, start_command, write_file,
 }
 import ./flow { Flow }
-import ./meter { Timeouts }
 import ./samples { header_of, host, sample_flow, tick }
 import ./scenes { expect_refusal, with_two_files }
-import ./state { KeptFlow, Settings, State }
+import ./settings { Settings, Timeouts }
+import ./state { KeptFlow, State }
 
 test "a state remembers its settings for as long as it holds flows" with scenarios {
   with_two_files(() => {

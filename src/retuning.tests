@@ -1,10 +1,10 @@
 // Changing the table size or the timeouts of a state, with `--retune`.
 import server/scenarios { CommandResult, read_file_bytes, run_command, write_file }
 import ./header
-import ./meter { Timeouts }
 import ./samples { csv_of, header_of, host, record_of, sample_flow, tick }
 import ./scenes { expect_records, expect_refusal, with_files, with_two_files }
-import ./state { KeptFlow, Settings, State }
+import ./settings { Settings, Timeouts }
+import ./state { KeptFlow, State }
 
 test "open flows go on with new values, which the state then remembers" with scenarios {
   with_two_files(() => {

@@ -3,29 +3,13 @@
 import bytes { Bytes }
 import crc
 import ./flow { Flow }
-import ./flow_table { Capacity }
 import ./header { FlowKey, Time }
-import ./meter { Timeouts }
+import ./settings { Settings }
 
 // No file of valid headers starts with this, since it would be a time after the year 9999.
 pub const signature = "flowmeter state\n"
 
 const checksum_size = 4
-
-// The options that decide when a flow ends.
-pub data Settings { table_size: Capacity, timeouts: Timeouts }
-
-// The options that would turn `other` into these settings, as they're written on a command line.
-pub fn Settings.options_unlike(self, other: Settings) -> Text {
-  var options = List<Text>()
-  if @table_size != other.table_size { options.push("--table-size {@table_size}") }
-  if @timeouts.idle != other.timeouts.idle { options.push("--idle-timeout {@timeouts.idle}") }
-  if @timeouts.active != other.timeouts.active {
-    options.push("--active-timeout {@timeouts.active}")
-  }
-
-  options.join(" ")
-}
 
 // A Flow without its `seen`, which also counts the packets of flows that have ended.
 pub data KeptFlow { key: FlowKey, first: Time, last: Time, packets: Int, bytes: i128 }

@@ -1,5 +1,6 @@
 import u128 { U128 }
 import ./samples { host, sample_packet }
+import ./settings { Timeouts }
 
 fn sample_state() -> State {
   small = Flow.of(sample_packet(host(1), 5s), seen: 0)

@@ -3,7 +3,8 @@ import cli
 import file_changes
 import file_details
 import io
-import ./state { Settings, State }
+import ./settings { Settings }
+import ./state { State }
 
 // No other run can open the same file until this is dropped, or its process ends. `previous` is
 // what was there when the lock was taken, which stays readable after it's replaced.
