@@ -14,7 +14,8 @@ import ./meter { Meter, Record }
 import ./outcome { FileOutcome, Outcome }
 import ./settings { Settings, Timeouts }
 import ./state { KeptFlow, State }
-import ./state_file { Problem, StateError, StateFile }
+import ./state_error { Problem, StateError }
+import ./state_file { StateFile }
 import ./totals { Totals }
 
 const exit_rejected_headers: u8 = 1
@@ -43,8 +44,10 @@ data Options {
 
 Options is cli.Cli { files as "FILE", state as "--state STATE" }
 
-// The values that were given, with those of `fallback` for any that were left out.
-fn Options.settings(self, fallback: Settings) -> Settings {
+// The values that were given. One that's left out is the default, unless the run retunes a state
+// that has `remembered` another.
+fn Options.settings(self, remembered: Settings?) -> Settings {
+  fallback = if @retune { remembered else defaults } else { defaults }
   Settings {
     table_size: @table_size else fallback.table_size,
     timeouts: Timeouts {
@@ -94,7 +97,7 @@ fn lock_beside(state_path: Path) -> Path { "{state_path}.lock" }
 
 // Apart from help with the command line, all the output comes from one call of `meter_files`.
 claim never uses Stdout except [cli.read, cli.report, meter_files]
-claim before meter_files(_, _, _) { meter_files never called }
+claim before meter_files(_, _) { meter_files never called }
 
 // Every packet goes to a meter that has the table size and the timeouts that the user asked for.
 claim before Meter.count(counting, _) {
@@ -103,7 +106,7 @@ claim before Meter.count(counting, _) {
 }
 
 // Only the command line can choose the files, turn off the stop or change a value.
-claim before meter_files(used, flow_meter, _) {
+claim before meter_files(used, flow_meter) {
   last cli.read<Options>(_, _, _, _, _) returned options
     and identical(used, options)
     and is_asked_for(flow_meter.settings, options)
@@ -125,13 +128,12 @@ spec fn changes_just_the_given(before: Settings, now: Settings, options: Options
     and now.timeouts.active == (options.active_timeout else before.timeouts.active)
 }
 
-// Meters each file in its turn, and then writes or keeps the flows that are left. `evicted` is
-// the records that the meter started with.
+// Meters each file in its turn, and then writes or keeps the flows that are left.
 //
 // It holds only the table in memory, so the files can be any size.
-fn meter_files(options: Options, take flow_meter: Meter, evicted: [Record]) -> Outcome {
-  proved require flow_meter.packets == [] and flow_meter.records == evicted
-  proved require has_no_end(evicted)
+fn meter_files(options: Options, take flow_meter: Meter) -> Outcome {
+  proved require flow_meter.packets == [] and flow_meter.records == flow_meter.turned_away
+  proved require has_no_end(flow_meter.records)
 
   spec carried = (old flow_meter).carried
   spec settings = (old flow_meter).settings
@@ -209,7 +211,7 @@ fn meter_files(options: Options, take flow_meter: Meter, evicted: [Record]) -> O
     invariant if flow_meter.flows.has_oldest_first() { has_ended_the_right_flows() }
     invariant totals.packets == flow_meter.packets
     invariant if at == 0 {
-      totals.records == [] and flow_meter.records == evicted
+      totals.records == [] and flow_meter.records == flow_meter.turned_away
     } else {
       totals.records == flow_meter.records
     }
@@ -220,14 +222,14 @@ fn meter_files(options: Options, take flow_meter: Meter, evicted: [Record]) -> O
     invariant has_fit_in(settings.table_size)
 
     var input = io.reader_or_stdin(file.path())
-    if at == 0 { start_output(evicted, edit totals) }
+    if at == 0 { start_output(flow_meter.turned_away, edit totals) }
     prefix = if options.files.size > 1 { "flowmeter: {file.text()}" } else { "flowmeter" }
     metered = meter_input(edit input, prefix, options, edit flow_meter, edit totals)
     if metered.stopped_at is not none { write_records(flow_meter.flush(), edit totals) }
     files.push(metered)
   }
 
-  if options.files.is_empty() { start_output(evicted, edit totals) }
+  if options.files.is_empty() { start_output(flow_meter.turned_away, edit totals) }
   open = flow_meter.flush()
   var kept = List<Flow>()
   if options.state is none or options.finish {
@@ -493,8 +495,7 @@ fn run(options: Options) -> Outcome {
     }
   }
 
-  settings = options.settings(defaults)
-  outcome = meter_files(options, Meter.new(settings), evicted: [])
+  outcome = meter_files(options, Meter.new(options.settings(remembered: none)))
   print_totals(outcome.summary())
   outcome
 }
@@ -502,7 +503,7 @@ fn run(options: Options) -> Outcome {
 fn run_with_state(options: Options, name: cli.File) -> Outcome {
   // It starts with the flows of the state, and saves just those that are still open, in their
   // order.
-  claim before meter_files(_, resumed, _) {
+  claim before meter_files(_, resumed) {
     last StateFile.load returned loaded
       and if loaded is some(saved) {
         resumed.carried == saved.flows.map(kept => kept.flow())
@@ -513,8 +514,8 @@ fn run_with_state(options: Options, name: cli.File) -> Outcome {
   }
 
   // Only the flows that the table has no slots for are ended before the first packet.
-  claim before meter_files(_, resumed, evicted) {
-    meter.evicts_the_excess(evicted, resumed.carried, resumed.flows.capacity)
+  claim before meter_files(_, resumed) {
+    meter.evicts_the_excess(resumed.records, resumed.carried, resumed.flows.capacity)
   }
 
   claim before StateFile.save(_, saved, _) {
@@ -529,20 +530,23 @@ fn run_with_state(options: Options, name: cli.File) -> Outcome {
   }
 
   // It's the loaded state that is judged, by the values that the run would meter by.
-  claim before state_file.check_usable(judged, settings, retune) {
-    last StateFile.load returned loaded
-      and (if loaded is some(saved) { judged == saved } else { judged.flows == [] })
+  claim before Meter.resume(judged, settings, retune) {
+    last StateFile.load returned some(saved)
+      and judged == saved
       and is_asked_for(settings, options)
       and retune == options.retune
   }
 
   file = StateFile.open(name, options.files)
-  previous = file.load() else State { settings: defaults, flows: [] }
-  settings = options.settings(if options.retune { previous.settings } else { defaults })
-  state_file.check_usable(previous, settings, options.retune)
-  carried = previous.flows.map(kept => kept.flow())
-  (flow_meter, evicted) = Meter.resume(settings, carried) else fail Problem.damaged
-  outcome = meter_files(options, flow_meter, evicted)
+  previous = file.load()
+  settings = options.settings(remembered: previous?.settings)
+  var flow_meter = Meter.new(settings), carried = List<Flow>()
+  if previous is some(saved) {
+    carried = saved.flows.map(kept => kept.flow())
+    flow_meter = Meter.resume(saved, settings, options.retune)
+  }
+
+  outcome = meter_files(options, flow_meter)
 
   // A run whose totals are lost has failed, so they're printed before the state is replaced.
   next = State { settings, flows: outcome.kept.map(flow => KeptFlow.of(flow)) }

@@ -1,5 +1,5 @@
 // Groups packets into flows, and decides when each flow ends and becomes a record.
-part meter_terms, meter_proofs
+part meter_resume, meter_terms, meter_proofs
 
 import ./flow { Flow, Measure, accounts_for }
 import ./flow_table { FlowTable }
@@ -11,11 +11,15 @@ pub type Reason = idle | active | evicted | end
 
 pub data Record { flow: Flow, reason: Reason }
 
-// `carried` is the flows that it started with, `packets` all that it has been given since, and
-// `records` all that it has returned. `sightings` is the order in which it has seen the keys.
+// `turned_away` is the records of the carried flows that it had no slots for.
+//
+// For the claims, `carried` is the flows that it started with, `packets` all that it has been given
+// since, and `records` all that it has ended. `sightings` is the order in which it has seen the
+// keys.
 pub type Meter {
   pub readonly settings: Settings,
   pub readonly flows: FlowTable,
+  pub readonly turned_away: List<Record> = [],
   sighting_count: Int = 0,
   sightings: ProofOnly<List<Header>> = proof_only([]),
   pub readonly carried: ProofOnly<List<Flow>> = proof_only([]),
@@ -44,82 +48,9 @@ pub type Meter {
 pub fn Meter.new(settings: Settings) -> Meter {
   claim result.settings == settings and result.flows.flows().size == 0
   claim result.carried == [] and result.packets == [] and result.records == []
+  claim result.turned_away == []
 
   Meter { settings, flows: FlowTable.new(settings.table_size, settings.timeouts.idle) }
-}
-
-// Starts with the flows that another meter had open, the least recently seen first. If there are
-// more than the table holds, the first few are evicted, and their records come with the meter.
-// Returns none if two have the same key, or one spans longer than the active timeout.
-pub fn Meter.resume(settings: Settings, carried: [Flow]) -> (Meter, List<Record>)? {
-  claim if result is some((meter, evicted)) {
-    meter.settings == settings
-      and meter.carried == carried
-      and meter.packets == []
-      and meter.records == evicted
-      and evicts_the_excess(evicted, carried, settings.table_size)
-  }
-
-  // It never refuses flows for their number.
-  claim if result is none {
-    any at in 0..carried.size {
-      not lasts_at_most(carried[at], settings.timeouts.active)
-        or any earlier in carried[..at] { earlier.key == carried[at].key }
-    }
-  }
-
-  var meter = Meter.new(settings)
-  var evicted = List<Record>(), evicted_keys = Set<FlowKey>()
-  for at, flow in carried {
-    invariant meter.carried == carried[..at] and meter.records == evicted
-    invariant evicted.size == min(at, max(carried.size - settings.table_size, 0))
-    invariant meter.flows.flows().size == at - evicted.size
-    invariant every index in 0..evicted.size {
-      evicted[index].flow == carried[index] and evicted[index].reason == :evicted
-    }
-
-    invariant every key: FlowKey { evicted_keys.has(key) == (flows_of(evicted, key) != []) }
-
-    if meter.flows.get(flow.key) is not none or evicted_keys.has(flow.key) { return none }
-    if flow.last - flow.first > settings.timeouts.active { return none }
-    if at < carried.size - settings.table_size {
-      evicted.push(meter.turn_away(flow))
-      evicted_keys.add(flow.key)
-    } else {
-      meter.carry(flow)
-    }
-  }
-
-  (meter, evicted)
-}
-
-fn Meter.carry(edit self, flow: Flow) {
-  proved require @can_start_with(flow) and @flows.flows().size < @flows.capacity
-
-  claim @carried == old @carried + [flow] and @packets == [] and @records == old @records
-  claim @settings == old @settings
-  claim @flows.flows().size == (old @flows).flows().size + 1
-
-  @flows.add(Flow { ..flow, seen: @sighting_count })
-  @sighting_count += 1
-  @sightings = proof_only(@sightings + [sighting_of(flow)])
-  @carried = proof_only(@carried + [flow])
-}
-
-// Ends a carried flow that there's no slot for, without ever putting it in the table.
-fn Meter.turn_away(edit self, flow: Flow) -> Record {
-  proved require @can_start_with(flow)
-
-  claim result == Record { flow, reason: :evicted } and @records == old @records + [result]
-  claim @carried == old @carried + [flow] and @packets == []
-  claim identical(@flows, old @flows) and @settings == old @settings
-
-  record = Record { flow, reason: :evicted }
-  @sighting_count += 1
-  @sightings = proof_only(@sightings + [sighting_of(flow)])
-  @carried = proof_only(@carried + [flow])
-  @records = proof_only(@records + [record])
-  record
 }
 
 // Counts a packet, and returns the records of the flows that its arrival ends.

@@ -1,5 +1,5 @@
 import ./flow_table { Capacity }
-import ./samples { host, sample_flow, sample_packet }
+import ./samples { host, sample_packet }
 
 // Meters packets that are given as the number of a host and a time. Each record comes back as its
 // host, its number of packets and its reason.
@@ -134,46 +134,4 @@ test "with timeouts of zero, only packets with the same time share a record" {
   meter =
     Meter.new(Settings { table_size: 9, timeouts: Timeouts { idle: each(0s, 1h), active: 0s } })
   expect summarize(meter, [(1, 1s), (1, 1s), (1, 1s + 1us)]).map(record => record.1) == [2, 1]
-}
-
-fn resumed(table_size: Capacity, carried: [Flow]) -> (Meter, List<Record>)? {
-  Meter.resume(with_slots(table_size).settings, carried)
-}
-
-test "carried flows keep their slots, their order and their first times" {
-  (meter, evicted) = resumed(2, [sample_flow(host(2), 20s, 24s), sample_flow(host(1), 0s, 20s)])
-    else panic("refused")
-  expect evicted == []
-  expect summarize(meter, [(1, 25s)]) == [(2, 2, :end), (1, 3, :end)]
-  expect summarize(meter, [(1, 26s)]) == [(1, 2, :active), (2, 2, :end), (1, 1, :end)]
-  expect summarize(meter, [(3, 25s)]) == [(2, 2, :evicted), (1, 2, :end), (3, 1, :end)]
-}
-
-test "a carried flow from the future doesn't keep another from going idle" {
-  (meter, _) =
-    resumed(9, [sample_flow(host(1), 24h, 24h), sample_flow(host(2), 0s, 0s)]) else panic("refused")
-  expect summarize(meter, [(3, 11s)]) == [(2, 2, :idle), (1, 2, :end), (3, 1, :end)]
-}
-
-test "the least recently seen of the carried flows are evicted until the rest fit" {
-  carried = [
-    sample_flow(host(1), 9s, 9s),
-    sample_flow(host(2), 0s, 8s),
-    sample_flow(host(3), 1s, 1s),
-    sample_flow(host(4), 0s, 2s),
-  ]
-  (meter, evicted) = resumed(2, carried) else panic("refused")
-  expect evicted == carried[..2].map(flow => Record { flow, reason: :evicted })
-  expect summarize(meter, []) == [(3, 2, :end), (4, 2, :end)]
-  expect summarize(meter, [(1, 9s)]) == [(3, 2, :evicted), (4, 2, :end), (1, 1, :end)]
-}
-
-test "flows that no table could have held aren't carried" {
-  expect resumed(1, [sample_flow(host(1), 0s, 25s)]) is not none
-  expect resumed(1, [sample_flow(host(1), 0s, 25s + 1us)]) is none
-  expect resumed(1, [sample_flow(host(1), 0s, 25s + 1us), sample_flow(host(2), 0s, 0s)]) is none
-
-  // Both, one or neither of the two with the same key would be evicted.
-  twins = [sample_flow(host(1), 0s, 0s), sample_flow(host(1), 1s, 1s), sample_flow(host(2), 0s, 0s)]
-  expect resumed(each(1, 2, 3), twins) is none
 }

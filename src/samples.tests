@@ -21,10 +21,9 @@ pub fn sample_packet(key: FlowKey, at: Duration, length: u32 = 100) -> Header {
   Header { time: Moment.epoch() + at, key, length }
 }
 
-// A flow of two packets. Its `seen` is from an earlier run, so a meter that carries it mustn't go
-// by that.
+// A flow of two packets, as a state would give it.
 pub fn sample_flow(key: FlowKey, first: Duration, last: Duration) -> Flow {
-  Flow.of(sample_packet(key, first), seen: 7).plus(sample_packet(key, last), seen: 7)
+  Flow.of(sample_packet(key, first), seen: 0).plus(sample_packet(key, last), seen: 0)
 }
 
 // The time that's this many ticks after 2023-11-14T22:13:20Z. A tick is 65,536 microseconds.

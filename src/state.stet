@@ -25,11 +25,6 @@ pub fn State.longest_span(self) -> Duration {
   @flows.map(flow => flow.last - flow.first).max() else 0s
 }
 
-// No run saves a state of which this is false.
-pub fn State.fits_its_settings(self) -> Bool {
-  @flows.size <= @settings.table_size and @longest_span() <= @settings.timeouts.active
-}
-
 pub fn KeptFlow.of(flow: Flow) -> KeptFlow {
   claim result.flow() == Flow { ..flow, seen: 0 }
 

@@ -3,42 +3,12 @@ import cli
 import file_changes
 import file_details
 import io
-import ./settings { Settings }
 import ./state { State }
+import ./state_error { Problem }
 
 // No other run can open the same file until this is dropped, or its process ends. `previous` is
 // what was there when the lock was taken, which stays readable after it's replaced.
 pub type StateFile { path: Path, lock: io.Lock, previous: io.File? }
-
-// Why a run can't start from a state, or couldn't save one.
-pub type Problem =
-  | in_use
-  | lock_leads_nowhere
-  | is_an_input
-  | not_a_state
-  | damaged
-  | other_settings(remembered: Settings, given: Settings)
-  | flow_too_long(span: Duration)
-  | inaccessible(io.Error)
-  | not_saved(io.Error)
-
-pub data StateError { name: Text, problem: Problem }
-
-pub fn StateError.message(self) -> Text {
-  refusal = "can't use the state {@name}"
-  match @problem {
-    :in_use => "{refusal}: another run is using it"
-    :lock_leads_nowhere => "{refusal}: its lock file is a link to a missing file"
-    :is_an_input => "{refusal}: it's also a FILE"
-    :not_a_state => "{refusal}: it isn't a state that flowmeter saved"
-    :damaged => "{refusal}: it's cut short or damaged"
-    :other_settings(remembered, given) =>
-      "{refusal}: its flows were kept with {remembered.options_unlike(given)}"
-    :flow_too_long(span) => "{refusal}: one of its flows is already so long that it needs at least --active-timeout {span}"
-    :inaccessible(e) => "{refusal}: {e}"
-    :not_saved(e) => "can't save the state {@name}: {e}"
-  }
-}
 
 // The lock is on a file beside the state, since the state may be missing, and a save replaces it.
 pub fn StateFile.open(name: cli.File, inputs: [cli.FileOrDash]) -> StateFile {
@@ -81,32 +51,6 @@ pub fn StateFile.load(self) -> State? {
   file = try @previous
   contents = file.read_all() catch e { fail Problem.inaccessible(e) }
   state.decode(contents) else fail Problem.damaged
-}
-
-// Fails unless a run with these settings can start from `saved`. With `retune`, its flows may have
-// been kept with others.
-pub fn check_usable(saved: State, settings: Settings, retune: Bool) {
-  claim if succeeds {
-    retune or saved.flows.is_empty() or saved.settings == settings
-  }
-
-  // A retuned run is refused for its values only if they would make a record too long.
-  claim if retune { never fails Problem.other_settings(_, _) }
-  claim if fails Problem.flow_too_long(span) {
-    span > settings.timeouts.active
-      and (any flow in saved.flows { flow.last - flow.first == span })
-      and every flow in saved.flows { flow.last - flow.first <= span }
-  }
-
-  if not retune and not saved.flows.is_empty() and saved.settings != settings {
-    fail Problem.other_settings(saved.settings, settings)
-  }
-
-  if not saved.fits_its_settings() { fail Problem.damaged }
-
-  // A kept flow can't be split, and no record may span longer than the active timeout.
-  span = saved.longest_span()
-  if span > settings.timeouts.active { fail Problem.flow_too_long(span) }
 }
 
 // Looks only at the file's start, since a file of headers that's given by mistake may be huge.
