@@ -204,32 +204,32 @@ fn meter_files(options: Options, take flow_meter: Meter) -> Outcome {
     after Stdout.write returned _ { Stdout.flush returned :done }
   }
 
+  // The first file is opened before anything is printed, so a run that can't open it prints
+  // nothing.
+  var next_input = open_input(options.files, 0)
   var totals = Totals.new(), files = List<FileOutcome>()
-  for at, file in options.files {
+  write_column_names()
+  write_records(flow_meter.turned_away, edit totals)
+  while next_input.take() is some(input) {
+    invariant is_opened(next_input, options.files, files.size)
+    invariant has_metered(files, options) and meter_input.calls.size == files.size
     invariant flow_meter.settings == settings and flow_meter.carried == carried
-    invariant files.size == at and has_metered(files, options)
+    invariant totals.packets == flow_meter.packets and totals.records == flow_meter.records
+    invariant io.printed() == csv.output_of(totals.records)
     invariant if flow_meter.flows.has_oldest_first() { has_ended_the_right_flows() }
-    invariant totals.packets == flow_meter.packets
-    invariant if at == 0 {
-      totals.records == [] and flow_meter.records == flow_meter.turned_away
-    } else {
-      totals.records == flow_meter.records
-    }
-
-    invariant io.printed() == if at == 0 { [] } else { csv.output_of(totals.records) }
     invariant if has_just_stopped() { flow_meter.flows.flows().size == 0 }
     invariant files.any(earlier => earlier.stopped_at is not none) or has_no_end(totals.records)
     invariant has_fit_in(settings.table_size)
 
-    var input = io.reader_or_stdin(file.path())
-    if at == 0 { start_output(flow_meter.turned_away, edit totals) }
-    prefix = if options.files.size > 1 { "flowmeter: {file.text()}" } else { "flowmeter" }
-    metered = meter_input(edit input, prefix, options, edit flow_meter, edit totals)
+    prefix = report_prefix(options.files, files.size)
+    metered = meter_input(input, prefix, options, edit flow_meter, edit totals)
     if metered.stopped_at is not none { write_records(flow_meter.flush(), edit totals) }
     files.push(metered)
+    next_input = open_input(options.files, files.size)
   }
 
-  if options.files.is_empty() { start_output(flow_meter.turned_away, edit totals) }
+  // The table is flushed even if its flows are to be kept. Emptying it is the only way to get them
+  // in their order, and it also completes the table's check of that order.
   open = flow_meter.flush()
   var kept = List<Flow>()
   if options.state is none or options.finish {
@@ -242,11 +242,39 @@ fn meter_files(options: Options, take flow_meter: Meter) -> Outcome {
   Outcome { totals, files, kept }
 }
 
+// Opens the FILE at this position on the command line. Returns none after the last one.
+fn open_input(files: [cli.FileOrDash], at: Size) -> io.Reader? {
+  claim if succeeds {
+    is_opened(result, files, at) and io.reader_or_stdin never failed
+  }
+
+  file = try files.get(at)
+  io.reader_or_stdin(file.path())
+}
+
+// True if `input` is the FILE at this position, with nothing read yet, or none if there's no such
+// FILE.
+spec fn is_opened(input: io.Reader?, files: [cli.FileOrDash], at: Size) -> Bool {
+  reader = input else return at >= files.size
+  at < files.size
+    and reader.position() == 0
+    and reader.end == system.no_limit
+    and if files[at].path() is some(path) { reader.name == path.display() }
+}
+
+// How the reports about the FILE at this position begin.
+fn report_prefix(files: [cli.FileOrDash], at: Size) -> Text {
+  if files.size > 1 { "flowmeter: {files[at].text()}" } else { "flowmeter" }
+}
+
 // Meters one file, to its end or until two headers in a row are rejected. That's the sign that
 // bytes were lost, and nothing in a file says where its headers begin again. With `keep_going`, it
 // always reads to the end. Its reports begin with `prefix`.
+//
+// It takes the input so as to close it. The writer of a stopped pipe may be waiting for that before
+// it goes on to the next FILE.
 fn meter_input(
-  edit input: io.Reader,
+  take input: io.Reader,
   prefix: Str,
   options: Options,
   edit flow_meter: Meter,
@@ -432,12 +460,10 @@ spec fn up_to_stop(file: [u8], stop: Int?) -> [u8] {
   file.first_items(at + 2 * header.size)
 }
 
-fn start_output(evicted: [Record], edit totals: Totals) {
-  claim io.printed() == csv.output_of(evicted)
-  claim totals.records == old totals.records + evicted and totals.packets == old totals.packets
+fn write_column_names() {
+  claim io.printed() == csv.column_names
 
   Stdout.write(csv.column_names)
-  write_records(evicted, edit totals)
 }
 
 // This calls `Stdout.write` itself, since a claim can't see what's printed through a callback.

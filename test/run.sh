@@ -47,6 +47,14 @@ for input in - pipe; do
   expect_text err 'flowmeter: stopped at byte 50, after two rejected headers in a row'
 done
 
+# A stopped pipe is closed before the next is opened, so one writer can go on from it to the next.
+mkfifo next
+timeout 30 sh -c 'cat /dev/zero > pipe; cat in > next' 2> /dev/null &
+writer=$!
+expect_exit 3 timeout 20 "$PROGRAM" pipe next
+wait "$writer"
+diff expected out
+
 # The table has 65,536 slots by default, so one flow more evicts one.
 python3 -c 'import struct, sys
 for source in range(65537):
