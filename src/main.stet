@@ -8,11 +8,16 @@ import io
 import system
 import ./csv
 import ./flow { Flow }
-import ./flow_table { Capacity, Timeout }
+import ./flow_table { Capacity }
 import ./header
 import ./meter { Meter, Record }
+import ./options { Options, is_asked_for }
 import ./outcome { FileOutcome, Outcome }
-import ./settings { Settings, Timeouts }
+import ./output { TotalsLost, flush_output, print_totals, write_column_names, write_records }
+import ./reading {
+  has_read, is_opened, is_right_for_file, is_right_stop, open_input, read_header, rejected_before,
+  report_prefix, report_stop,
+}
 import ./state { KeptFlow, State }
 import ./state_error { Problem, StateError }
 import ./state_file { StateFile }
@@ -21,41 +26,6 @@ import ./totals { Totals }
 const exit_rejected_headers: u8 = 1
 const exit_failed: u8 = 2
 const exit_stopped: u8 = 3
-
-// The help in Options gives these too.
-const defaults = Settings { table_size: 65_536, timeouts: Timeouts { idle: 15s, active: 30m } }
-
-// Builds flow records from files of packet headers, or from standard input if FILE is -.
-data Options {
-  files: List<cli.FileOrDash>,
-  table_size: Capacity?,  // hold at most N flows at once (65536 by default)
-  idle_timeout: Timeout?,  // end a flow that has no packets for longer than this (15s by default)
-  active_timeout: Timeout?,  // let no record span longer than this (1800s by default)
-  keep_going: Bool,  // don't stop at two rejected headers in a row
-  state: cli.File?,  // start with the flows kept in this file, and keep the open ones
-  finish: Bool,  // write the open flows, and keep none in STATE
-  retune: Bool,  // go on with STATE's table size and timeouts, except for those that are given
-}
-  where finish or retune or not files.is_empty(), "a FILE is needed",
-    files.size <= 1 or files.all(file => file.file() is not none),
-    "- can't be one of several FILEs",
-    state is not none or not finish, "--finish needs --state",
-    state is not none or not retune, "--retune needs --state"
-
-Options is cli.Cli { files as "FILE", state as "--state STATE" }
-
-// The values that were given. One that's left out is the default, unless the run retunes a state
-// that has `remembered` another.
-fn Options.settings(self, remembered: Settings?) -> Settings {
-  fallback = if @retune { remembered else defaults } else { defaults }
-  Settings {
-    table_size: @table_size else fallback.table_size,
-    timeouts: Timeouts {
-      idle: @idle_timeout else fallback.timeouts.idle,
-      active: @active_timeout else fallback.timeouts.active,
-    },
-  }
-}
 
 // Nothing is ever written but the state that the command line names, and its lock file. Only these
 // functions of std may change a file, and a Writer comes only from `save_by_writer`.
@@ -110,22 +80,6 @@ claim before meter_files(used, flow_meter) {
   last cli.read<Options>(_, _, _, _, _) returned options
     and identical(used, options)
     and is_asked_for(flow_meter.settings, options)
-}
-
-// Only the command line can change a value: from what the state had if the run retunes one, and
-// otherwise from the default.
-spec fn is_asked_for(settings: Settings, options: Options) -> Bool {
-  if options.retune and last StateFile.load returned some(saved) {
-    changes_just_the_given(saved.settings, settings, options)
-  } else {
-    changes_just_the_given(defaults, settings, options)
-  }
-}
-
-spec fn changes_just_the_given(before: Settings, now: Settings, options: Options) -> Bool {
-  now.table_size == (options.table_size else before.table_size)
-    and now.timeouts.idle == (options.idle_timeout else before.timeouts.idle)
-    and now.timeouts.active == (options.active_timeout else before.timeouts.active)
 }
 
 // Meters each file in its turn, and then writes or keeps the flows that are left.
@@ -240,31 +194,6 @@ fn meter_files(options: Options, take flow_meter: Meter) -> Outcome {
 
   flush_output()
   Outcome { totals, files, kept }
-}
-
-// Opens the FILE at this position on the command line. Returns none after the last one.
-fn open_input(files: [cli.FileOrDash], at: Size) -> io.Reader? {
-  claim if succeeds {
-    is_opened(result, files, at) and io.reader_or_stdin never failed
-  }
-
-  file = try files.get(at)
-  io.reader_or_stdin(file.path())
-}
-
-// True if `input` is the FILE at this position, with nothing read yet, or none if there's no such
-// FILE.
-spec fn is_opened(input: io.Reader?, files: [cli.FileOrDash], at: Size) -> Bool {
-  reader = input else return at >= files.size
-  at < files.size
-    and reader.position() == 0
-    and reader.end == system.no_limit
-    and if files[at].path() is some(path) { reader.name == path.display() }
-}
-
-// How the reports about the FILE at this position begin.
-fn report_prefix(files: [cli.FileOrDash], at: Size) -> Text {
-  if files.size > 1 { "flowmeter: {files[at].text()}" } else { "flowmeter" }
 }
 
 // Meters one file, to its end or until two headers in a row are rejected. That's the sign that
@@ -389,16 +318,6 @@ spec fn has_metered(files: [FileOutcome], options: Options) -> Bool {
   }
 }
 
-// True if `metered` has the right stop for its file, and counts each header up to there.
-spec fn is_right_for_file(metered: FileOutcome, options: Options) -> Bool {
-  every file: List<u8> {
-    if io.holds(metered.name, file) {
-      is_right_stop(file, metered.stopped_at, options)
-        and metered.describes(up_to_stop(file, metered.stopped_at))
-    }
-  }
-}
-
 spec fn has_just_stopped() -> Bool {
   last meter_input returned metered and metered.stopped_at is not none
 }
@@ -426,92 +345,6 @@ spec fn has_ended_the_right_flows() -> Bool {
       and counted.evicted_least_recent(records)
       and counted.holds_no_idle_flow(packet)
   }
-}
-
-// True if `position` is between two headers of the file, and those before it were these packets and
-// this many that were rejected.
-spec fn has_read(file: [u8], position: Int, packets: [header.Header], rejected: Int) -> Bool {
-  (position == file.size or (0 <= position < file.size and position % header.size == 0))
-    and packets == header.packets_in(file[..position])
-    and packets.size + rejected == position.ceil_div(header.size)
-}
-
-// The offset of the header that ends at `position`, if there is one and it's rejected.
-spec fn rejected_before(file: [u8], position: Int) -> Int? {
-  start = position - header.size
-  if 0 <= start and position <= file.size and not header.is_valid(file[start..position]) {
-    start
-  } else {
-    none
-  }
-}
-
-// True if `stop` is the offset of the file's first two rejected headers in a row, or none if it has
-// no such two or the user chose to keep going.
-spec fn is_right_stop(file: [u8], stop: Int?, options: Options) -> Bool {
-  if options.keep_going { return stop is none }
-  at = stop else return header.is_sound_before(file, file.size)
-  header.rejects_two_at(file, at) and header.is_sound_before(file, at + header.size)
-}
-
-// The part of the file that a run covers, which includes the two headers that stopped it.
-spec fn up_to_stop(file: [u8], stop: Int?) -> [u8] {
-  at = stop else return file
-  file.first_items(at + 2 * header.size)
-}
-
-fn write_column_names() {
-  claim io.printed() == csv.column_names
-
-  Stdout.write(csv.column_names)
-}
-
-// This calls `Stdout.write` itself, since a claim can't see what's printed through a callback.
-fn write_records(records: [Record], edit totals: Totals) {
-  claim io.printed() == records.flat_map(record => csv.line_of(record))
-  claim totals.records == old totals.records + records and totals.packets == old totals.packets
-
-  for record in records {
-    Stdout.write(csv.record_line(record))
-    totals.add_record(record)
-  }
-}
-
-// Fails if any output has been lost, now or earlier.
-fn flush_output() {
-  io.with_stdout(_ => {})
-}
-
-// Takes the next header from the input's buffer. If it's rejected, says why and returns none.
-// Headers have a fixed size, so the next one can still be read, unless bytes were lost.
-fn read_header(edit input: io.Reader, prefix: Str) -> header.Header? {
-  spec piece = (old input).buffered().first_items(header.size)
-  claim input.position() == (old input).position() + piece.size
-  claim (result is not none) == header.is_valid(piece)
-  claim if result is some(packet) { packet == header.decode(piece) }
-
-  offset = input.position()
-  bytes = input.buffered().first_items(header.size)
-  packet: header.Header? = header.decode(bytes) catch rejection {
-    io.print_error("{prefix}: rejected the header at byte {offset}: {rejection.message}")
-    none
-  }
-
-  input.skip(bytes.size)
-  packet
-}
-
-fn report_stop(prefix: Str, offset: Int) {
-  io.print_error("{prefix}: stopped at byte {offset}, after two rejected headers in a row")
-}
-
-type TotalsLost {}
-
-fn print_totals(summary: Str) {
-  claim succeeds == last Stderr.write(_) returned :done
-
-  // `io.print_error` wouldn't say if they were lost.
-  if Stderr.write("{summary}\n") is :failed(_) { fail TotalsLost {} }
 }
 
 fn run(options: Options) -> Outcome {
