@@ -2,7 +2,7 @@
 import ./flow { Flow }
 import ./header { Header }
 import ./meter { Record }
-import ./totals { Totals, flows_summary }
+import ./totals { Totals }
 
 // `files` is in the order that they were read. `kept` is the flows that were left open for the next
 // run, the least recently seen first.
@@ -19,11 +19,6 @@ pub data FileOutcome {
 
 pub fn Outcome.summary(self) -> Text {
   @totals.summary(rejected_headers: @files.sum(file => file.rejected_headers))
-}
-
-// The summary of a run that has a state, and started with the flows in `carried`.
-pub fn Outcome.summary_with_state(self, carried: [Flow]) -> Text {
-  "{@summary()}\n{flows_summary(carried, @kept)}"
 }
 
 // True if it counts each header of `file`, as a packet or as rejected.

@@ -1,6 +1,5 @@
 // A run with `--state`, which starts with the flows that are kept there and saves its own.
 import cli
-import ./flow { Flow }
 import ./meter { Meter }
 import ./metering { meter_files }
 import ./options { Options, is_asked_for }
@@ -8,6 +7,7 @@ import ./outcome { Outcome }
 import ./output { print_totals }
 import ./state { KeptFlow, State }
 import ./state_file { StateFile }
+import ./totals { flows_summary }
 
 pub fn run_with_state(options: Options, name: cli.File) -> Outcome {
   // It starts with the flows of the state, and saves just those that are still open, in their
@@ -33,9 +33,11 @@ pub fn run_with_state(options: Options, name: cli.File) -> Outcome {
       and is_asked_for(saved.settings, options)
   }
 
-  // The `carried` line counts the flows that the meter started with.
-  claim before Outcome.summary_with_state(shown, shown_as_carried) {
-    shown.balances(shown_as_carried)
+  // The `carried` line counts the flows that the meter started with, and `kept` those that it left.
+  claim before flows_summary(carried, kept) {
+    last meter_files returned metered
+      and metered.balances(carried.map(flow => flow.flow()))
+      and kept == metered.kept.map(flow => KeptFlow.of(flow))
   }
 
   // It's the loaded state that is judged, by the values that the run would meter by.
@@ -49,16 +51,17 @@ pub fn run_with_state(options: Options, name: cli.File) -> Outcome {
   file = StateFile.open(name, options.files)
   previous = file.load()
   settings = options.settings(remembered: previous?.settings)
-  var flow_meter = Meter.new(settings), carried = List<Flow>()
-  if previous is some(saved) {
-    carried = saved.flows.map(kept => kept.flow())
-    flow_meter = Meter.resume(saved, settings, options.retune)
+  flow_meter = if previous is some(saved) {
+    Meter.resume(saved, settings, options.retune)
+  } else {
+    Meter.new(settings)
   }
 
   outcome = meter_files(options, flow_meter)
+  next = State { settings, flows: outcome.kept.map(flow => KeptFlow.of(flow)) }
+  summary = "{outcome.summary()}\n{flows_summary(previous?.flows else [], next.flows)}"
 
   // A run whose totals are lost has failed, so they're printed before the state is replaced.
-  next = State { settings, flows: outcome.kept.map(flow => KeptFlow.of(flow)) }
-  file.save(next, () => print_totals(outcome.summary_with_state(carried)))
+  file.save(next, () => print_totals(summary))
   outcome
 }

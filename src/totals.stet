@@ -1,11 +1,11 @@
 // The counts that a run prints on standard error at its end.
-import ./flow { Flow }
 import ./header { Header }
 import ./meter { Reason, Record }
+import ./state { KeptFlow }
 
 pub data Traffic { packets: Int = 0, bytes: i128 = 0 }
 
-pub fn Traffic.of(flows: [Flow]) -> Traffic {
+pub fn Traffic.of(flows: [KeptFlow]) -> Traffic {
   claim result.packets == flows.sum(flow => flow.packets)
   claim result.bytes == flows.sum(flow => flow.bytes)
 
@@ -60,14 +60,14 @@ pub fn Totals.summary(self, rejected_headers: Int) -> Text {
 }
 
 // The two more lines of a run that has a state.
-pub fn flows_summary(carried: [Flow], kept: [Flow]) -> Text {
+pub fn flows_summary(carried: [KeptFlow], kept: [KeptFlow]) -> Text {
   """
     carried: {describe_flows(carried)}
     kept:    {describe_flows(kept)}
     """
 }
 
-fn describe_flows(flows: [Flow]) -> Text {
+fn describe_flows(flows: [KeptFlow]) -> Text {
   traffic = Traffic.of(flows)
   "packets={traffic.packets} bytes={traffic.bytes} flows={flows.size}"
 }
