@@ -1,9 +1,8 @@
-"""Runs the job for rotated files, as it stands in README.md, with the built program, $PROGRAM."""
+"""Runs job.sh, the job for rotated files, with the built program, $PROGRAM."""
 import concurrent.futures
 import contextlib
 import os
 import pathlib
-import re
 import signal
 import struct
 import subprocess
@@ -11,9 +10,7 @@ import tempfile
 import time
 
 PROGRAM = os.environ["PROGRAM"]
-README = (pathlib.Path(__file__).resolve().parent.parent / "README.md").read_text()
-JOB = pathlib.Path("job.sh").resolve()
-JOB.write_text(re.search(r"```sh\n(#!/bin/sh\n.*?)```", README, re.DOTALL)[1])
+JOB = pathlib.Path(__file__).resolve().parent.parent / "job.sh"
 REJECTED = bytes(50)
 
 # The job runs every command through this. There is a moment before each and one after it, which are
