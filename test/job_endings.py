@@ -62,6 +62,21 @@ def test_a_move_to_another_disk_may_be_cut_short():
     for_each([(0,), (20,), (50,)], check)
 
 
+def test_the_note_of_an_earlier_job_sh_is_still_understood():
+    # This is what a job left if it was ended just after its run counted.
+    name, contents = "0000\n", packet(1, 0) + packet(2, 60) + REJECTED
+    site = Site({f"{name}.bin": contents})
+    for folder in "records", "meter.state.job":
+        (site.path / folder).mkdir()
+    command = [PROGRAM, "--state", "meter.state", f"closed/{name}.bin"]
+    (site.path / "records/.part").write_bytes(subprocess.run(command, cwd=site.path, capture_output=True).stdout)
+    checksum = subprocess.run(["cksum"], input=contents, capture_output=True, check=True).stdout
+    (site.path / "meter.state.job/note").write_bytes(b"1\n" + checksum + f"{name}.csv\n".encode())
+
+    site.run(1)
+    site.expect_done({f"{name}.bin": contents}, one_run([contents]))
+
+
 def test_a_name_may_come_round_again_after_a_job_was_ended():
     def check(index, _):
         site = Site({"0900.bin": first_day})
