@@ -5,10 +5,11 @@ import random
 import re
 import subprocess
 
+from job_files import LINKED_FILES, REJECTED, THREE_FILES, TWO_FILES, packet
 from job_site import (
-    LINKED_FILES, PROGRAM, REJECTED, Site, THREE_FILES, TWO_FILES, by_hand, expect_exit, for_each,
-    just_before_the_second_file_is_moved, let_run, one_run, packet, run_tests,
+    Site, by_hand, expect_exit, for_each, just_before_the_second_file_is_moved, let_run, one_run,
 )
+from support import PROGRAM, run_tests
 
 
 def test_a_name_that_comes_round_again():

@@ -4,21 +4,19 @@ import contextlib
 import os
 import pathlib
 import signal
-import struct
 import subprocess
 import tempfile
 import time
 
-PROGRAM = os.environ["PROGRAM"]
-JOB = pathlib.Path(__file__).resolve().parent.parent / "job.sh"
-REJECTED = bytes(50)
+from job_files import THREE_FILES
+from support import PROGRAM
 
-# The job runs every command through this. There is a moment before each and one after it, which are
-# listed in the file `moments`. At the one numbered $PAUSE_AT, it waits until `paused` is removed,
-# and then fails if the file `failing` is there.
-TOOLS = pathlib.Path("tools").resolve()
-TOOLS.mkdir()
-(TOOLS / "flowmeter").write_text("""#!/bin/sh
+JOB = pathlib.Path(__file__).resolve().parent.parent / "job.sh"
+
+# The job runs every command through this, by a link that has the command's name. There is a moment
+# before each and one after it, which are listed in the file `moments`. At the one numbered
+# $PAUSE_AT, it waits until `paused` is removed, and then fails if the file `failing` is there.
+WRAPPER_SCRIPT = """#!/bin/sh
 tool=${0##*/}
 [ "$tool" != flowmeter ] || tool=$PROGRAM
 [ -n "${PAUSE_AT-}" ] || exec "$tool" "$@"
@@ -38,54 +36,20 @@ moment before "${0##*/}" "$@"
 code=$?
 moment after "${0##*/}" "$@"
 exit "$code"
-""")
-(TOOLS / "flowmeter").chmod(0o755)
-for tool in "cat", "cksum", "cp", "date", "flock", "ls", "mkdir", "mv", "realpath", "rm", "sync":
-    (TOOLS / tool).symlink_to("flowmeter")
+"""
+WRAPPER = pathlib.Path("wrapper.sh").resolve()
+TOOLS = pathlib.Path("tools").resolve()
 
 
-def packet(host, second):
-    """The header of 60 bytes from 0.0.0.`host`."""
-    return struct.pack(">Q12xI20xBBI", (1_700_000_000 + second) * 1_000_000 + 32, host, 4, 17, 60)
+def install_tools():
+    WRAPPER.write_text(WRAPPER_SCRIPT)
+    WRAPPER.chmod(0o755)
+    TOOLS.mkdir()
+    for tool in "cat", "cksum", "cp", "date", "flock", "ls", "mkdir", "mv", "realpath", "rm", "sync":
+        (TOOLS / tool).symlink_to(WRAPPER)
 
 
-def one_run(files, *options):
-    """The records of one run of the command on files with these contents."""
-    folder = pathlib.Path(tempfile.mkdtemp(dir="."))
-    paths = [folder / f"{index}" for index in range(len(files))]
-    for path, contents in zip(paths, files):
-        path.write_bytes(contents)
-    return subprocess.run([PROGRAM, os.devnull, *paths, *options], capture_output=True).stdout.splitlines()[1:]
-
-
-def kill(job):
-    """Kills a job and its commands, and returns its standard error."""
-    os.killpg(job.pid, signal.SIGKILL)
-    return expect_exit(job, -signal.SIGKILL)
-
-
-def expect_exit(job, code):
-    """Waits for a job, checks its exit code and returns its standard error."""
-    err = job.communicate(timeout=60)[1]
-    assert job.returncode == code, (job.returncode, code, err)
-    return err
-
-
-def let_run(job):
-    """Gives a job the time to end, unless it's waiting for another."""
-    with contextlib.suppress(subprocess.TimeoutExpired):
-        job.wait(timeout=0.3)
-
-
-def for_each(cases, check):
-    def labeled(case):
-        try:
-            check(*case)
-        except Exception as failure:
-            raise AssertionError(f"failed at {case}") from failure
-
-    with concurrent.futures.ThreadPoolExecutor(8) as pool:
-        list(pool.map(labeled, cases))
+install_tools()
 
 
 class Site:
@@ -95,7 +59,7 @@ class Site:
         self.path = pathlib.Path(tempfile.mkdtemp(dir=".")).resolve()
         for folder in "closed", "out":
             (self.path / folder).mkdir()
-        (self.path / "out/flowmeter").symlink_to(TOOLS / "flowmeter")
+        (self.path / "out/flowmeter").symlink_to(WRAPPER)
         for name, contents in files.items():
             self.close(name, contents)
 
@@ -158,17 +122,52 @@ class Site:
         return self.records()
 
 
-THREE_FILES = {f"000{host}.bin": packet(host, host * 60) for host in range(3)}
+def kill(job):
+    """Kills a job and its commands, and returns its standard error."""
+    os.killpg(job.pid, signal.SIGKILL)
+    return expect_exit(job, -signal.SIGKILL)
+
+
+def expect_exit(job, code):
+    """Waits for a job, checks its exit code and returns its standard error."""
+    err = job.communicate(timeout=60)[1]
+    assert job.returncode == code, (job.returncode, code, err)
+    return err
+
+
+def let_run(job):
+    """Gives a job the time to end, unless it's waiting for another."""
+    with contextlib.suppress(subprocess.TimeoutExpired):
+        job.wait(timeout=0.3)
+
+
+def for_each(cases, check):
+    """Calls `check` with each tuple of arguments, several at a time."""
+
+    def labeled(case):
+        try:
+            check(*case)
+        except Exception as failure:
+            raise AssertionError(f"failed at {case}") from failure
+
+    with concurrent.futures.ThreadPoolExecutor(8) as pool:
+        list(pool.map(labeled, cases))
 
 
 def just_before_the_second_file_is_moved():
+    """The index of that moment, in a job on THREE_FILES."""
     moments = Site(THREE_FILES).moments(0)
     return next(at for at, moment in enumerate(moments) if moment.startswith("before mv closed/0001.bin"))
 
 
-# Each file ends a flow of the one before it, and goes on with another.
-LINKED_FILES = {f"000{at}.bin": packet(at, at * 10 - 6) + packet(9, at * 10) for at in range(3)}
-TWO_FILES = dict(list(LINKED_FILES.items())[:2])
+def one_run(files):
+    """The records of one run of the command on files with these contents."""
+    folder = pathlib.Path(tempfile.mkdtemp(dir="."))
+    paths = [folder / f"{index}" for index in range(len(files))]
+    for path, contents in zip(paths, files):
+        path.write_bytes(contents)
+    paths = paths or [os.devnull]  # The command needs a FILE, so an empty one stands for none.
+    return subprocess.run([PROGRAM, *paths], capture_output=True).stdout.splitlines()[1:]
 
 
 def by_hand(files, *runs):
@@ -178,9 +177,3 @@ def by_hand(files, *runs):
         command = [PROGRAM, "--state", "s", "--retune", *arguments.split()]
         records += subprocess.run(command, cwd=site.path, capture_output=True, check=True).stdout.splitlines()[1:]
     return records
-
-
-def run_tests(names):
-    for name, test in list(names.items()):
-        if name.startswith("test_"):
-            test()

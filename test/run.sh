@@ -18,8 +18,12 @@ expect_text() {
   grep -qF -- "$2" "$1" || { echo "expected '$2' in $1, but got: $(cat "$1")"; exit 1; }
 }
 
-# Every field of this header is 0, apart from its IP version, its protocol and its length.
-{ head -c 44 /dev/zero; printf '\006\021\000\000\005\334'; } > in
+# Prints the bytes of a Python expression, which may use the names in support.py.
+print_bytes() {
+  PYTHONPATH=$(dirname "$0") python3 -c "import sys; from support import *; sys.stdout.buffer.write($1)"
+}
+
+print_bytes 'header(host(0)._replace(version=6), length=1500)' > in
 expect_exit 0 "$PROGRAM" in
 expect_text out '::,0,::,0,17,1,1500,end'
 expect_text err 'records: packets=1 bytes=1500 count=1'
@@ -56,9 +60,7 @@ wait "$writer"
 diff expected out
 
 # The table has 65,536 slots by default, so one flow more evicts one.
-python3 -c 'import struct, sys
-for source in range(65537):
-    sys.stdout.buffer.write(struct.pack(">20xI20xBBI", source, 4, 17, 60))' > crowd
+print_bytes 'one_from_each(range(65537))' > crowd
 expect_exit 0 "$PROGRAM" crowd
 expect_text err 'evicted=1 end=65536'
 
