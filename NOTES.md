@@ -26,6 +26,7 @@ None.
 - The two directions of a conversation are two flows. An IPv4 address and its IPv4-mapped IPv6 form are different addresses. A packet of length 0 counts as a packet.
 - A gap of exactly the idle timeout, or a span of exactly the active timeout, doesn't end a flow. A timeout may be 0s. If a packet is past both, the reason is `idle`.
 - Time passes only with the packets' timestamps. Idle flows are ended before each packet is counted, so they free their slots before anything is evicted, unless they are waiting (see below).
+- The active timeout waits for the flow's next packet. If none comes, the flow keeps its slot until it ends for another reason.
 - "Least recently seen" goes by position in the files, earlier runs' included, and not by timestamp. The final flush is written in that order too, and so are idle flows, except that those behind a flow from the future go by their last times.
 - A packet that is earlier than its flow joins it, unless it is more than the idle timeout before the flow's first packet, or the span would exceed the active timeout. Then the flow ends, and the packet starts a new one. Other flows are never ended for being later than a packet.
 - The flow of a packet from far in the future stays until it's evicted, time catches up or the table is flushed, but keeps no other from going idle. The same goes for the flows that are open when the clock is set back.
@@ -34,6 +35,7 @@ None.
 ### Output and failures
 
 - The column names are written once the first FILE is open, so a run that can't open it prints nothing on standard output.
+- Each FILE's headers and offsets start at its own first byte, so two rejected headers in different files aren't in a row. A last header that's cut short can be the second of two. A stop is reported with the offset of the first, and both count as `rejected`.
 - A report names a FILE as it was given, except that control characters and bytes that aren't UTF-8 are escaped.
 - If reading or writing fails, the run stops without flushing the table or printing totals. A file that gets shorter while it's read is such a failure, and is reported as busy. If the report of a rejected header or of the stop can't be written, the records still are, and the exit code is 2 only if the totals are lost too.
 - A run whose totals are lost exits with 2, so it mustn't have changed STATE. The totals are therefore printed once the new STATE is on disk, just before it takes the old one's place. If that last step fails, the run has printed totals and still exits with 2.
@@ -41,6 +43,7 @@ None.
 
 ### STATE
 
+- A run whose STATE is refused prints nothing on standard output. If STATE is a link, the save and the lock go by the file that it leads to.
 - STATE remembers no options but the table size and the timeouts. `--finish` leaves it with no flows, and doesn't remove it.
 - A STATE counts as damaged if its flows don't fit the values that it remembers, or two of them have the same key. One that is the run's standard input counts as a FILE.
 - The flows that a smaller table evicts are written right after the column names, even if the first packet would show them to be idle, and even with `--finish`.
@@ -48,6 +51,7 @@ None.
 
 ### The job
 
-- The job's own exit code covers the files that it meters, and one that an ended job had metered but not put away. A stopped file may so be named twice.
+- The job goes on after a stopped file. Its own exit code covers the files that it meters, and one that an ended job had metered but not put away. A stopped file may so be named twice.
 - If a file in closed/ is changed or replaced after the job has metered it and before it's moved, its records are kept. What's now there isn't moved, and the next job refuses it for its name.
+- The records of the job's `--finish` or `--retune` are called LAST.then-TIME.csv, where LAST is the last file that records/ has, or 0.
 - The job runs the command on meter.state.job/copy, so that's the name in a message about STATE. If meter.state is a link, that folder is beside the file that it leads to.
