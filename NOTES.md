@@ -53,5 +53,5 @@ None.
 
 - The job goes on after a stopped file. Its own exit code covers the files that it meters, and one that an ended job had metered but not put away. A stopped file may so be named twice.
 - If a file in closed/ is changed or replaced after the job has metered it and before it's moved, its records are kept. What's now there isn't moved, and the next job refuses it for its name.
-- The records of the job's `--finish` or `--retune` are called LAST.then-TIME.csv, where LAST is the last file that records/ has, or 0.
+- The records of the job's `--finish` or `--retune` are called LAST.then-TIME.csv, where LAST is the name of the last file that has records there, or 0 if none has.
 - The job runs the command on meter.state.job/copy, so that's the name in a message about STATE. If meter.state is a link, that folder is beside the file that it leads to.
